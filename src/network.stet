@@ -1,0 +1,105 @@
+// The network that the operator loads: what's wired to what, and who operates each switch.
+import json { Json }
+
+// Positions in a Network's lists.
+pub type NodeId = Int where 0 <= it < 1 << 32
+pub type SwitchId = Size
+pub type ControllerId = Size
+
+// Names are printed in the timeline, one event to a line.
+pub type Name = Text where is_name(it), "must not be blank or have control characters"
+
+fn is_name(text: Str) -> Bool {
+  not text.is_blank() and not text.chars.any(c => c < ' ' or c.is_unsafe_to_print())
+}
+
+pub type Position = open | closed
+
+pub Position is Json
+
+pub data Switch {
+  name: Name,
+  from: NodeId,
+  to: NodeId,
+  controller: ControllerId,
+  position: Position,  // Where it stood when the fault happened.
+}
+
+// A node is a source or a segment. The sources come first.
+pub type Network {
+  pub readonly nodes: List<Name>,
+  pub readonly source_count: Size,
+  pub readonly switches: List<Switch>,
+  pub readonly controllers: List<Name>,
+}
+  claim @source_count <= @nodes.size <= 1 << 32
+  claim every switch in @switches {
+    switch.from < @nodes.size and switch.to < @nodes.size and switch.controller < @controllers.size
+  }
+
+pub fn Network.is_source(self, node: Int) -> Bool { 0 <= node < @source_count }
+
+pub fn Network.find_segment(self, name: Str) -> NodeId? {
+  claim if result is some(node) { @source_count <= node < @nodes.size }
+
+  node = try @nodes.find_where(each => each == name)
+  if @is_source(node) { none } else { NodeId(node) }
+}
+
+pub fn Network.find_switch(self, name: Str) -> SwitchId? {
+  @switches.find_where(switch => switch.name == name)
+}
+
+data NetworkFile is Json { sources: List<Name>, segments: List<Name>, switches: List<SwitchEntry> }
+data SwitchEntry is Json { name: Name, from: Name, to: Name, controller: Name, position: Position }
+
+pub type Mistake =
+  | repeated_name(Text)
+  | unknown_end(switch: Text, end: Text)
+  | same_ends(switch: Text)
+
+pub Mistake is Shown {
+  fn text(self) -> Text {
+    match self {
+      :repeated_name(name) => "the name {name} is used twice"
+      :unknown_end(switch, end) =>
+        "switch {switch} leads to {end}, which isn't a source or a segment"
+      :same_ends(switch) => "switch {switch} has the same thing at both ends"
+    }
+  }
+}
+
+pub fn parse(contents: [u8]) -> Network {
+  file = json.decode_strict<NetworkFile>(contents)
+  nodes = file.sources + file.segments
+  node_ids = number_names(nodes)
+  _ = number_names(file.switches.map(entry => entry.name))
+
+  var switches = List<Switch>(), controllers = List<Name>()
+  for entry in file.switches {
+    from = node_ids.get(entry.from) else fail Mistake.unknown_end(entry.name, entry.from)
+    to = node_ids.get(entry.to) else fail Mistake.unknown_end(entry.name, entry.to)
+    if from == to { fail Mistake.same_ends(entry.name) }
+
+    controllers.push_unique(entry.controller)
+    controller = controllers.find(entry.controller) else panic("it was just added")
+    switches.push(Switch { name: entry.name, from, to, controller, position: entry.position })
+  }
+
+  Network { nodes, source_count: file.sources.size, switches, controllers }
+}
+
+// Maps each name to its position, and fails if one is repeated.
+fn number_names(names: [Name]) -> Map<Text, Size> {
+  claim if succeeds {
+    every _, id in result { id < names.size }
+  }
+
+  var ids = Map<Text, Size>()
+  for id, name in names {
+    if ids.has(name) { fail Mistake.repeated_name(name) }
+    ids[name] = id
+  }
+
+  ids
+}
