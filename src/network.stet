@@ -2,7 +2,7 @@
 import json { Json }
 
 // Positions in a Network's lists.
-pub type NodeId = Int where 0 <= it < 1 << 32
+pub type NodeId = Size
 pub type SwitchId = Size
 pub type ControllerId = Size
 
@@ -32,7 +32,7 @@ pub type Network {
   pub readonly switches: List<Switch>,
   pub readonly controllers: List<Name>,
 }
-  claim @source_count <= @nodes.size <= 1 << 32
+  claim @source_count <= @nodes.size
   claim every switch in @switches {
     switch.from < @nodes.size and switch.to < @nodes.size and switch.controller < @controllers.size
   }
@@ -43,7 +43,7 @@ pub fn Network.find_segment(self, name: Str) -> NodeId? {
   claim if result is some(node) { @source_count <= node < @nodes.size }
 
   node = try @nodes.find_where(each => each == name)
-  if @is_source(node) { none } else { NodeId(node) }
+  if @is_source(node) { none } else { node }
 }
 
 pub fn Network.find_switch(self, name: Str) -> SwitchId? {

@@ -1,4 +1,5 @@
 // Networks for the tests.
+import json
 import ./network { Network }
 
 // north - n1 - n2 - n3 - n4, with a tie from east's feeder to n3, and one from west's to n4.
@@ -6,4 +7,58 @@ pub const town_json: [u8] = embed "../examples/town.json"
 
 pub fn town() -> Network {
   network.parse(town_json) catch e { panic("{e}") }
+}
+
+// Generated networks have up to three sources, six segments and three controllers, so that their
+// switches often meet. An end that's past the last node wraps around.
+pub type Place = Int where 0 <= it < 9
+pub type Owner = Int where 0 <= it < 3
+pub type SourceCount = Int where 1 <= it <= 3
+pub data Wire { from: Place, to: Place, owner: Owner }
+
+// Names each switch, node and controller by its number, and closes the switches in `closed`.
+pub fn wired(source_count: Int, wires: [Wire], closed: [Int] = []) -> Network {
+  node_count = source_count + 6
+  var switches = List<Text>()
+  for id, wire in wires {
+    from = wire.from % node_count
+    to = (if wire.to % node_count == from { from + 1 } else { wire.to }) % node_count
+    position = if closed.has(id) { "closed" } else { "open" }
+    switches.push(
+      json.object()
+        .put("name", "s{id}")
+        .put("from", "n{from}")
+        .put("to", "n{to}")
+        .put("controller", "c{wire.owner}")
+        .put("position", position)
+        .finish()
+    )
+  }
+
+  names = List.filled_by(node_count, node => "n{node}")
+  sources = json.encode(copy names[..source_count])
+  segments = json.encode(copy names[source_count..])
+  text = "\{\"sources\": {sources}, \"segments\": {segments}, \"switches\": [{switches.join(",")}]}"
+  network.parse(text) catch e { panic("{e}") }
+}
+
+// A slow model of the feed function: spreads each source's power until it gets no further.
+pub fn sources_reaching(grid: Network, conducts: [Bool], node: Int) -> List<Int> {
+  var found = List<Int>()
+  for source in 0..grid.source_count {
+    var live = List.filled(grid.nodes.size, false)
+    live[source] = true
+    for _ in grid.nodes {
+      for id, switch in grid.switches {
+        if conducts[id] and (live[switch.from] or live[switch.to]) {
+          live[switch.from] = true
+          live[switch.to] = true
+        }
+      }
+    }
+
+    if live[node] { found.push(source) }
+  }
+
+  found
 }

@@ -1,0 +1,111 @@
+// Works out which sources feed each segment, from the states of the switches.
+import graph
+import ./network { Network, NodeId, Position }
+
+pub type State = open | closed | unknown
+
+pub fn state_at(position: Position) -> State {
+  match position {
+    :open => :open
+    :closed => :closed
+  }
+}
+
+// `side` divides the nodes in two, and every switch between the two sides is known to be open.
+pub spec fn is_division(grid: Network, states: [State], side: [Bool]) -> Bool {
+  side.size == grid.nodes.size and every id in 0..min(states.size, grid.switches.size) {
+    states[id] is :open or side[grid.switches[id].from] == side[grid.switches[id].to]
+  }
+}
+
+// Current may flow between two nodes, since no set of open switches divides them.
+pub spec fn are_joined(grid: Network, states: [State], a: Int, b: Int) -> Bool {
+  0 <= a < grid.nodes.size and 0 <= b < grid.nodes.size and every side: [Bool] {
+    if is_division(grid, states, side) { side[a] == side[b] }
+  }
+}
+
+// An island is a group of nodes that may be joined. It's numbered by one of them.
+pub type Feed { islands: List<Size>, sources_by_island: List<List<NodeId>> }
+  claim every island in @islands { island < @sources_by_island.size }
+
+pub fn Feed.joins(self, a: NodeId, b: NodeId) -> Bool { @islands[a] == @islands[b] }
+
+// The sources that may feed a node, in the network's order.
+pub fn Feed.sources(self, node: NodeId) -> [NodeId] { @sources_by_island[@islands[node]] }
+
+pub fn Feed.is_dead(self, node: NodeId) -> Bool { @sources(node).is_empty() }
+
+// The feed function. A switch whose state is unknown counts as closed.
+pub fn feed(grid: Network, states: [State]) -> Feed {
+  require states.size == grid.switches.size
+  claim result.islands.size == grid.nodes.size
+  claim every a in 0..grid.nodes.size {
+    every b in 0..grid.nodes.size { result.joins(a, b) == are_joined(grid, states, a, b) }
+  }
+
+  claim every node in 0..grid.nodes.size {
+    every source: NodeId {
+      result.sources(node).has(source)
+        == (grid.is_source(source) and are_joined(grid, states, source, node))
+    }
+  }
+
+  islands = find_islands(grid, states)
+  var sources_by_island = List.filled(islands.size, List<NodeId>())
+  for source in 0..grid.source_count {
+    invariant sources_by_island.size == islands.size
+    invariant every island in 0..islands.size {
+      every each: NodeId {
+        sources_by_island[island].has(each) == (each < source and islands[each] == island)
+      }
+    }
+
+    sources_by_island[islands[source]].push(source)
+  }
+
+  Feed { islands, sources_by_island }
+}
+
+fn find_islands(grid: Network, states: [State]) -> List<Size> {
+  require states.size == grid.switches.size
+  claim result.size == grid.nodes.size and every island in result { island < result.size }
+  claim every a in 0..result.size {
+    every b in 0..result.size { (result[a] == result[b]) == are_joined(grid, states, a, b) }
+  }
+
+  var sets = graph.UnionFind.new()
+  for id, switch in grid.switches {
+    invariant every done in 0..id {
+      states[done] is :open
+        or sets.smallest_in_set(grid.switches[done].from)
+          == sets.smallest_in_set(grid.switches[done].to)
+    }
+
+    invariant every node in 0..grid.nodes.size {
+      are_joined(grid, states, node, sets.smallest_in_set(node))
+    }
+
+    if states[id] is not :open { _ = sets.union(switch.from, switch.to) }
+  }
+
+  spec whole = sets
+  var islands = List<Size>()
+  for node in 0..grid.nodes.size {
+    invariant sets.has_same_roots(whole)
+    invariant islands.size == node
+    invariant every done in 0..node { islands[done] == whole.smallest_in_set(done) }
+
+    islands.push(sets.find(node))
+  }
+
+  prove every a in 0..islands.size {
+    every b in 0..islands.size {
+      if are_joined(grid, states, a, b) { islands[a] == islands[b] }
+    }
+  } by {
+    prove is_division(grid, states, islands.map(island => island == islands[a]))
+  }
+
+  islands
+}
