@@ -39,6 +39,11 @@ pub type Network {
 
 pub fn Network.is_source(self, node: Int) -> Bool { 0 <= node < @source_count }
 
+// A breaker is a switch at a source.
+pub fn Network.is_breaker(self, switch: Switch) -> Bool {
+  @is_source(switch.from) or @is_source(switch.to)
+}
+
 pub fn Network.find_segment(self, name: Str) -> NodeId? {
   claim if result is some(node) { @source_count <= node < @nodes.size }
 

@@ -1,5 +1,6 @@
 // Networks for the tests.
 import json
+import ./board { Board }
 import ./network { Network }
 
 // north - n1 - n2 - n3 - n4, with a tie from east's feeder to n3, and one from west's to n4.
@@ -7,6 +8,11 @@ pub const town_json: [u8] = embed "../examples/town.json"
 
 pub fn town() -> Network {
   network.parse(town_json) catch e { panic("{e}") }
+}
+
+pub fn faulted(take grid: Network, segment: Str) -> Board {
+  fault = grid.find_segment(segment) else panic("no such segment")
+  Board(grid, fault) catch e { panic("{e}") }
 }
 
 // Generated networks have up to three sources, six segments and three controllers, so that their
