@@ -1,6 +1,25 @@
 // The control room's board: what's known about each switch while the fault is on the network.
-import ./feed { State, are_joined, feed, state_at }
-import ./network { Network, NodeId, SwitchId }
+import ./feed { State, are_joined, feed, is_division, state_at }
+import ./network { ControllerId, Network, NodeId, Position, SwitchId }
+
+pub data Command { switch: SwitchId, to: Position }
+
+// A controller is given one command at a time.
+pub type Contact =
+  | idle
+  | awaited(Command)
+  | silent(Command)  // It timed out, and may yet answer.
+  | exited
+  | lost  // It exited without answering.
+
+pub fn Contact.unanswered(self) -> Command? {
+  match self {
+    :awaited(command) | :silent(command) => command
+    :idle | :exited | :lost => none
+  }
+}
+
+pub fn Contact.has_exited(self) -> Bool { self is :exited | :lost }
 
 pub spec fn has_one_source_at_most(grid: Network, states: [State]) -> Bool {
   every a in 0..grid.source_count {
@@ -19,11 +38,24 @@ pub type Board {
   // The switches that protection opened before the drill began.
   pub readonly tripped: List<SwitchId>,
 
-  // Where each switch was last reported to be.
+  // Where each switch was last reported to be, or unknown from the moment that it's sent a command
+  // until the answer comes. Only a command moves a switch, so what's open here really is open.
   pub readonly tracked: List<State>,
+
+  pub readonly contacts: List<Contact>,
+
+  // The switches that have failed to move.
+  pub readonly stuck: Set<SwitchId> = Set(),
 }
   claim @grid.source_count <= @fault < @grid.nodes.size
-  claim @tracked.size == @grid.switches.size
+  claim @tracked.size == @grid.switches.size and @contacts.size == @grid.controllers.size
+  claim every controller, contact in @contacts {
+    if contact.unanswered() is some(command) {
+      command.switch < @tracked.size
+        and @grid.switches[command.switch].controller == controller
+        and @tracked[command.switch] is :unknown
+    }
+  }
 
   // No segment is fed from two sources, and the fault is fed from none.
   claim has_one_source_at_most(@grid, @tracked)
@@ -56,7 +88,132 @@ pub fn Board.new(take grid: Network, fault: NodeId) -> Board {
 
   proof opening_joins_nothing(grid, loaded, tracked)
   if not is_cut_off(grid, tracked, fault) { panic("the trip left the fault live") }
-  Board { grid, fault, tripped, tracked }
+  contacts = List.filled(grid.controllers.size, Contact.idle)
+  Board { grid, fault, tripped, tracked, contacts }
+}
+
+pub fn Board.owner(self, switch: SwitchId) -> ControllerId { @grid.switches[switch].controller }
+
+// The states that every close is decided by. All the switches of a controller that has left a
+// command unanswered past its time are unknown.
+pub fn Board.states(self) -> List<State> {
+  claim result.size == @tracked.size
+  claim every id in 0..result.size {
+    result[id] == if @contacts[@owner(id)] is :silent(_) | :lost { :unknown } else { @tracked[id] }
+  }
+
+  List.filled_by(@tracked.size, id => {
+    if @contacts[@owner(id)] is :silent(_) | :lost { State.unknown } else { @tracked[id] }
+  })
+}
+
+// Switches that are known to be open stand between this node and every source, and the fault.
+pub spec fn Board.is_isolated(self, node: Int) -> Bool {
+  is_dead(@grid, @states(), node) and not are_joined(@grid, @states(), @fault, node)
+}
+
+// The interlock, which every command has to pass before it's sent. If it returns true, the board
+// takes the command as sent.
+pub fn Board.permit(edit self, command: Command) -> Bool {
+  require command.switch < @tracked.size
+  spec switch = (old @grid).switches[command.switch]
+  claim if result { (old @contacts)[switch.controller] is :idle }
+  claim if result and command.to is :closed {
+    (old self).is_isolated(switch.from) or (old self).is_isolated(switch.to)
+  }
+
+  // Nobody who has power loses it.
+  claim if result and command.to is :open { is_dead(old @grid, old @tracked, switch.from) }
+  claim if result {
+    @tracked == (old @tracked).with_item_at(command.switch, :unknown)
+      and @contacts == (old @contacts).with_item_at(switch.controller, :awaited(command))
+  } else {
+    identical(self, old self)
+  }
+
+  owner = @owner(command.switch)
+  is_safe = match command.to {
+    :open => @is_safe_to_open(command.switch)
+    :closed => @is_safe_to_close(command.switch)
+  }
+
+  if @contacts[owner] is not :idle or not is_safe { return false }
+
+  @tracked[command.switch] = :unknown
+  @contacts[owner] = :awaited(command)
+  true
+}
+
+fn Board.is_safe_to_open(self, id: SwitchId) -> Bool {
+  require id < @tracked.size
+  claim if result {
+    @tracked[id] is :closed and is_dead(@grid, @tracked, @grid.switches[id].from)
+  }
+
+  claim if result { @stays_safe_when_unknown(id) }
+
+  proof opening_joins_nothing(@grid, @tracked, @tracked)
+  @tracked[id] is :closed and is_cut_off(@grid, @tracked, @grid.switches[id].from)
+}
+
+// One end has to be dead, the other may have one source, and neither may be joined to the fault.
+fn Board.is_safe_to_close(self, id: SwitchId) -> Bool {
+  require id < @tracked.size
+  spec ends = @grid.switches[id]
+  claim if result { @is_isolated(ends.from) or @is_isolated(ends.to) }
+  claim if result { @stays_safe_when_unknown(id) }
+
+  switch = @grid.switches[id]
+  states = @states()
+  found = feed(@grid, states)
+  proof opening_joins_nothing(@grid, states, @tracked)
+  proof closing_joins_only_its_ends(@grid, @tracked, id)
+  states[id] is :open
+    and found.sources(switch.from).size + found.sources(switch.to).size <= 1
+    and not found.joins(@fault, switch.from)
+    and not found.joins(@fault, switch.to)
+}
+
+spec fn Board.stays_safe_when_unknown(self, id: Int) -> Bool {
+  states = @tracked.with_item_at(id, :unknown)
+  has_one_source_at_most(@grid, states) and is_dead(@grid, states, @fault)
+}
+
+// Takes a controller's answer to its command, which is where that switch now stands.
+pub fn Board.record_answer(edit self, controller: ControllerId, position: Position) {
+  require controller < @contacts.size
+  claim (old @contacts)[controller].unanswered() is some(command)
+    and @tracked == (old @tracked).with_item_at(command.switch, state_at(position))
+  claim @contacts == (old @contacts).with_item_at(controller, :idle)
+
+  command = @contacts[controller].unanswered() else panic("an answer follows a command")
+  spec before = @tracked
+  @tracked[command.switch] = state_at(position)
+  @contacts[controller] = :idle
+  if position != command.to { @stuck.add(command.switch) }
+  proof opening_joins_nothing(@grid, before, @tracked)
+}
+
+pub fn Board.record_timeout(edit self, controller: ControllerId) {
+  require controller < @contacts.size
+  claim @tracked == old @tracked
+  claim (old @contacts)[controller] is :awaited(command)
+    and @contacts == (old @contacts).with_item_at(controller, :silent(command))
+
+  :awaited(command) = @contacts[controller] else panic("a timeout follows a command")
+  @contacts[controller] = :silent(command)
+}
+
+// If the controller had answered everything, its switches stay where it reported them.
+pub fn Board.record_exit(edit self, controller: ControllerId) {
+  require controller < @contacts.size
+  claim @tracked == old @tracked
+  claim @contacts == (old @contacts).with_item_at(
+    controller,
+    if (old @contacts)[controller] is :idle | :exited { :exited } else { :lost },
+  )
+
+  @contacts[controller] = if @contacts[controller] is :idle | :exited { :exited } else { :lost }
 }
 
 // The closed switches by which power leaves a source on its way to the fault.
@@ -118,4 +275,31 @@ proof fn opening_joins_nothing(grid: Network, before: [State], after: [State]) {
       if are_joined(grid, after, a, b) { are_joined(grid, before, a, b) }
     }
   }
+}
+
+// Whatever one more switch joins was joined already, or was joined to the ends of that switch.
+proof fn closing_joins_only_its_ends(grid: Network, before: [State], id: Int) {
+  require before.size == grid.switches.size, 0 <= id < before.size
+  claim every a: Int {
+    every b: Int {
+      if are_joined(grid, before.with_item_at(id, :unknown), a, b) {
+        are_joined(grid, before, a, b)
+          or (touches(grid, before, id, a) and touches(grid, before, id, b))
+      }
+    }
+  } by {
+    side = range_list(0, grid.nodes.size).map(node => {
+      are_joined(grid, before, a, node)
+        or (touches(grid, before, id, a) and touches(grid, before, id, node))
+    })
+
+    prove if 0 <= a < grid.nodes.size { is_division(grid, before.with_item_at(id, :unknown), side) }
+  }
+}
+
+spec fn touches(grid: Network, states: [State], id: Int, node: Int) -> Bool {
+  require 0 <= id < grid.switches.size
+
+  are_joined(grid, states, node, grid.switches[id].from)
+    or are_joined(grid, states, node, grid.switches[id].to)
 }

@@ -1,4 +1,4 @@
-import ./samples { SourceCount, Wire, faulted, town }
+import ./samples { SourceCount, Wire, carry_out, command, east, faulted, north, town, west }
 
 fn tripped_by(fault: Str) -> Text {
   board = faulted(town(), fault)
@@ -31,4 +31,67 @@ test "a network is refused just when two sources meet" (
   } else {
     expect Board(grid, 3) succeeds
   }
+}
+
+// The town with a fault on n2, and the switches on both sides of it open.
+fn isolated_town() -> Board {
+  var board = faulted(town(), "n2")
+  carry_out(edit board, "n1-n2", :open)
+  carry_out(edit board, "n2-n3", :open)
+  board
+}
+
+test "a tie can't close until the open that isolates it is acknowledged" {
+  var board = faulted(town(), "n2")
+  expect not board.permit(command("east-tie", :closed))
+  expect board.permit(command("n2-n3", :open))
+  expect not board.permit(command("east-tie", :closed))
+  board.record_answer(north, :open)
+  expect not board.permit(command("north-breaker", :closed))
+  expect board.permit(command("east-tie", :closed))
+}
+
+test "a switch that fails to open isolates nothing" {
+  var board = faulted(town(), "n2")
+  expect board.permit(command("n2-n3", :open))
+  board.record_answer(north, :closed)
+  expect board.stuck.keys() == [2]
+  expect not board.permit(command("east-tie", :closed))
+}
+
+test "a second tie can't close unless the first is known to have failed" {
+  var board = isolated_town()
+  expect board.permit(command("east-tie", :closed))
+  expect not board.permit(command("west-tie", :closed))
+  board.record_timeout(east)
+  expect not board.permit(command("west-tie", :closed))
+  position = each(Position.all)
+  board.record_answer(east, position)
+  expect board.permit(command("west-tie", :closed)) == (position is :open)
+}
+
+test "all of a silent controller's switches are unknown until it reports again" {
+  var board = isolated_town()
+  expect board.permit(command("north-breaker", :closed))
+  expect board.states()[..5] == [:unknown, :open, :open, :closed, :closed]
+  board.record_timeout(north)
+  expect board.states()[..5] == [:unknown, :unknown, :unknown, :unknown, :closed]
+  expect not board.permit(command("east-tie", :closed))
+  board.record_answer(north, :closed)
+  expect board.states()[..5] == [:closed, :open, :open, :closed, :closed]
+  expect board.permit(command("east-tie", :closed))
+}
+
+test "a controller that has exited gets no command" {
+  var board = isolated_town()
+  board.record_exit(east)
+  expect not board.permit(command("east-tie", :closed))
+  expect board.permit(command("west-tie", :closed))
+  board.record_exit(west)
+  expect board.states()[7..] == [:unknown, :unknown, :unknown]
+}
+
+test "a switch that carries power isn't opened" {
+  var board = isolated_town()
+  expect not board.permit(command("e1-e2", :open))
 }

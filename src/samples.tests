@@ -1,7 +1,7 @@
 // Networks for the tests.
 import json
-import ./board { Board }
-import ./network { Network }
+import ./board { Board, Command }
+import ./network { Network, Position }
 
 // north - n1 - n2 - n3 - n4, with a tie from east's feeder to n3, and one from west's to n4.
 pub const town_json: [u8] = embed "../examples/town.json"
@@ -13,6 +13,23 @@ pub fn town() -> Network {
 pub fn faulted(take grid: Network, segment: Str) -> Board {
   fault = grid.find_segment(segment) else panic("no such segment")
   Board(grid, fault) catch e { panic("{e}") }
+}
+
+// The town's controllers.
+pub const north = 0
+pub const east = 1
+pub const west = 2
+
+// A command for one of the town's switches.
+pub fn command(switch: Str, to: Position) -> Command {
+  Command { switch: town().find_switch(switch) else panic("no such switch"), to }
+}
+
+// Sends a command to a controller that does as it's told.
+pub fn carry_out(edit board: Board, switch: Str, to: Position) {
+  sent = command(switch, to)
+  expect board.permit(sent)
+  board.record_answer(board.owner(sent.switch), to)
 }
 
 // Generated networks have up to three sources, six segments and three controllers, so that their
