@@ -4,6 +4,15 @@ import ./network { ControllerId, Network, NodeId, Position, SwitchId }
 
 pub data Command { switch: SwitchId, to: Position }
 
+pub fn Command.describe(self, grid: Network) -> Text {
+  verb = match @to {
+    :open => "open"
+    :closed => "close"
+  }
+
+  "{verb} {grid.switches[@switch].name}"
+}
+
 // A controller is given one command at a time.
 pub type Contact =
   | idle

@@ -67,6 +67,11 @@ pub fn feed(grid: Network, states: [State]) -> Feed {
   Feed { islands, sources_by_island }
 }
 
+// The feed that can be counted on, through only the switches that are known to be closed.
+pub fn sure_feed(grid: Network, states: [State]) -> Feed {
+  feed(grid, states.map(state => if state is :closed { State.closed } else { State.open }))
+}
+
 fn find_islands(grid: Network, states: [State]) -> List<Size> {
   require states.size == grid.switches.size
   claim result.size == grid.nodes.size and every island in result { island < result.size }

@@ -1,0 +1,57 @@
+import ./samples { Wire, carry_out, command, east, faulted, north, town }
+
+fn described(board: Board) -> Text {
+  plan(board).map(step => step.describe(board.grid)).join(", ")
+}
+
+fn plan_for(fault: Str) -> Text { described(faulted(town(), fault)) }
+
+test plan_for {
+  "n1" => "open n1-n2, close east-tie"
+  "n2" => "open n1-n2, open n2-n3, close north-breaker, close east-tie"
+  "n3" => "open n2-n3, open n3-n4, close north-breaker, close west-tie"
+  "n4" => "open n3-n4, close north-breaker"
+  "e1" => "open e1-e2, close east-tie"
+}
+
+test "the zone grows past a switch that won't open" {
+  var board = faulted(town(), "n2")
+  expect board.permit(command("n2-n3", :open))
+  board.record_answer(north, :closed)
+  expect described(board) == "open n1-n2, open n3-n4, close north-breaker, close west-tie"
+}
+
+test "another tie stands in for one that won't close, or whose controller has exited" {
+  var board = faulted(town(), "n1")
+  carry_out(edit board, "n1-n2", :open)
+  if each(true, false) {
+    board.record_exit(east)
+  } else {
+    expect board.permit(command("east-tie", :closed))
+    board.record_answer(east, :open)
+  }
+
+  expect described(board) == "close west-tie"
+}
+
+test "no close is proposed while an open is awaited" {
+  var board = faulted(town(), "n2")
+  carry_out(edit board, "n2-n3", :open)
+  expect board.permit(command("n1-n2", :open))
+  expect proposals(board).is_empty()
+}
+
+test "a neighbour isolates what a silent controller can't, and keeps its own customers" {
+  // n0 - n2 - n3 - n4, then a tie to n5 - n1. A second tie, of c0's, joins n3 to n5.
+  wires = [(0, 2, 0), (2, 3, 0), (3, 4, 1), (4, 5, 1), (5, 1, 1), (3, 5, 0)].map(
+    ((from, to, owner)) => Wire { from, to, owner }
+  )
+  has_second_tie = each(false, true)
+  used = if has_second_tie { wires[..] } else { wires[..5] }
+  var board = faulted(samples.wired(2, used, closed: [0, 1, 2, 4]), "n2")
+  expect board.permit(Command { switch: 1, to: :open })
+  board.record_timeout(0)
+
+  // With that tie unknown, n5 may be joined to the fault, so nothing more is hung on it.
+  expect described(board) == if has_second_tie { "open s2" } else { "open s2, close s3" }
+}
