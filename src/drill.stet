@@ -1,0 +1,138 @@
+// Runs the drill. Each controller works on one command at a time, and they all work at once.
+import ./board { Board, Command, find_joined_sources }
+import ./network { ControllerId, NodeId, Position }
+import ./planner
+
+// An answer only ever follows a command, and nothing follows an exit.
+pub type News = answered(ControllerId, Position) | exited(ControllerId)
+
+pub port Controllers {
+  is_running(controller: ControllerId) -> Bool
+  send(controller: ControllerId, command: Command)
+
+  // Returns all the news so far, and waits at most `wait` for there to be some.
+  receive(wait: Duration) within forever -> List<News>
+}
+
+pub data Timing {
+  timeout: Duration,  // How long a controller has to answer.
+  grace: Duration,    // How long after that the drill stays open for a late answer.
+}
+
+pub type Event =
+  | sent(Command)
+  | done(Command)
+  | failed(Command)
+  | timed_out(ControllerId)
+  | reported_again(ControllerId)
+  | exited(ControllerId)
+  | lost(ControllerId)
+  | sources_in_doubt(NodeId, NodeId)
+
+// Runs until there's nothing left to send or to wait for, and passes on each event as it happens.
+pub fn run(edit board: Board, timing: Timing, record: fn(Event)) {
+  // When each controller's latest command times out.
+  var deadlines = List.filled(board.contacts.size, Clock.monotonic())
+  loop {
+    wait = match send_next(edit board) {
+      some(event) => {
+        if event is :sent(command) {
+          deadlines[board.owner(command.switch)] = Clock.monotonic() + timing.timeout
+        }
+
+        record(event)
+        0s
+      }
+      none => time_to_next_deadline(board, deadlines, timing.grace) else return
+    }
+
+    // News is taken first, so an answer that has already come is never counted as a timeout.
+    match Controllers.receive(wait) {
+      :ok(news) => for item in news { take_news(edit board, item, record) }
+      :timed_out | :malformed => {}  // To the drill, that's the same as silence.
+      :canceled => return
+    }
+
+    now = Clock.monotonic()
+    for controller, deadline in deadlines {
+      if board.contacts[controller] is :awaited(_) and deadline <= now {
+        board.record_timeout(controller)
+        record(:timed_out(controller))
+        warn_of_doubt(board, record)
+      }
+    }
+  }
+}
+
+// Sends the best command that the interlock permits, unless it finds that controller gone.
+fn send_next(edit board: Board) -> Event? {
+  claim before Controllers.send(controller, command) {
+    last Board.permit(_, command) returned true
+      and last Controllers.is_running(controller) returned true
+  }
+
+  claim before Controllers.send(controller, command) {
+    controller == (old board).owner(command.switch)
+  }
+
+  claim Controllers.send.calls.size <= 1
+
+  for command in planner.proposals(board) {
+    controller = board.owner(command.switch)
+
+    // The news of an exit may still be on its way, so ask about the process itself.
+    if not Controllers.is_running(controller) {
+      board.record_exit(controller)
+      return :exited(controller)
+    }
+
+    if board.permit(command) {
+      Controllers.send(controller, command)
+      return :sent(command)
+    }
+  }
+
+  none
+}
+
+// Returns none if no answer is worth waiting for.
+fn time_to_next_deadline(board: Board, deadlines: [MonotonicTime], grace: Duration) -> Duration? {
+  now = Clock.monotonic()
+  var waits = List<Duration>()
+  for controller, deadline in deadlines {
+    match board.contacts[controller] {
+      :awaited(_) => waits.push(max(deadline - now, 0s))
+      :silent(_) => if deadline + grace > now { waits.push(deadline + grace - now) }
+      :idle | :exited | :lost => {}
+    }
+  }
+
+  waits.min()
+}
+
+fn take_news(edit board: Board, news: News, record: fn(Event)) {
+  match news {
+    :answered(controller, position) => {
+      contact = board.contacts[controller]
+      command = contact.unanswered() else panic("an answer follows a command")
+      board.record_answer(controller, position)
+      if contact is :silent(_) { record(:reported_again(controller)) }
+      record(if position == command.to { :done(command) } else { :failed(command) })
+    }
+    :exited(controller) => {
+      contact = board.contacts[controller]
+      if contact.has_exited() { return }
+
+      board.record_exit(controller)
+      record(if contact is :idle { :exited(controller) } else { :lost(controller) })
+      if contact is :awaited(_) { warn_of_doubt(board, record) }
+    }
+  }
+}
+
+// A controller that has just dropped out may own an open tie, which now counts as closed.
+fn warn_of_doubt(board: Board, record: fn(Event)) {
+  if find_joined_sources(board.grid, board.states()) is some((first, second)) {
+    record(:sources_in_doubt(first, second))
+  }
+}

@@ -1,0 +1,102 @@
+import sim
+import ./field { Conduct, FakeControllers, Field, Switchgear }
+import ./samples { command, east, faulted, north, town }
+
+const timing = Timing { timeout: 2s, grace: 5s }
+
+// Runs a drill, and checks the real switches at every step.
+fn run_safely(edit board: Board) -> List<Event> {
+  var events = List<Event>()
+  always(() => Field.is_safe(), () => run(edit board, timing, event => events.push(event)))
+  events
+}
+
+// The events after a fault on n2, when one of the town's switches has trouble.
+fn events_with(switch: Str, conduct: Conduct) -> List<Event> {
+  var board = faulted(town(), "n2")
+  conducts = board.grid.switches.map(each => if each.name == switch { conduct } else { :prompt })
+  with Field = Switchgear(board), Controllers = FakeControllers(conducts) { run_safely(edit board) }
+}
+
+test "the opens go first, and then two controllers close at once" {
+  upstream = command("n1-n2", :open)
+  downstream = command("n2-n3", :open)
+  breaker = command("north-breaker", :closed)
+  tie = command("east-tie", :closed)
+  expect events_with("", :prompt) == [
+    :sent(upstream),
+    :done(upstream),
+    :sent(downstream),
+    :done(downstream),
+    :sent(breaker),
+    :sent(tie),
+    :done(breaker),
+    :done(tie),
+  ]
+}
+
+test "a tie that fails is replaced, and one that's unanswered isn't" {
+  conduct = each(Conduct.all)
+  expect events_with("east-tie", conduct).has(:sent(command("west-tie", :closed)))
+    == (conduct is :stuck | :late_and_stuck)
+}
+
+test "the drill goes on when a late controller reports again" {
+  events = events_with("n2-n3", :late)
+  expect events[3..6] == [:timed_out(north), :reported_again(north), :done(command("n2-n3", :open))]
+  expect events.last() == :done(command("east-tie", :closed))
+}
+
+test "a silent controller is waited for until its grace is over" {
+  sim.set_max_delay(0ms)  // The fakes take no time of their own.
+  start = Clock.monotonic()
+  expect events_with("n1-n2", :silent) == [:sent(command("n1-n2", :open)), :timed_out(north)]
+  expect Clock.monotonic() - start == 7s
+}
+
+test "an exit is noticed before the news of it comes, and is recorded once" {
+  expect events_with("n1-n2", :answer_and_exit)[2..] == [:exited(north)]
+}
+
+test "an unknown tie between two sources gets a warning" {
+  var board = faulted(town(), "e1")
+  with Field = Switchgear(board), Controllers = FakeControllers(List.filled(10, Conduct.crash)) {
+    expect run_safely(edit board)[1..] == [:lost(east), :sources_in_doubt(0, 1)]
+  }
+}
+
+test "whatever goes wrong, no tie closes before its isolating open is acknowledged" (
+  conducts: [Conduct; 10],
+  lags: List<u8>,
+) with Field = Switchgear(faulted(town(), "n2")), Controllers = FakeControllers(conducts, lags) {
+  var board = faulted(town(), "n2")
+  simulate(() => { _ = run_safely(edit board) })
+
+  // North opens n1-n2 and then n2-n3, and only tries n3-n4 if n2-n3 is stuck.
+  expect before Controllers.send(_, sent) {
+    if sent == command("east-tie", :closed) {
+      was_opened("n2-n3")
+    } else if sent == command("west-tie", :closed) {
+      was_opened("n2-n3") or was_opened("n3-n4")
+    } else {
+      true
+    }
+  }
+}
+
+// Whether the answer that came next from North, after it was told to open this switch, was "open".
+fn was_opened(switch: Str) -> Bool {
+  sent = Controllers.send.calls.first_where(call => call.args.command == command(switch, :open))
+    else return false
+  for call in Controllers.receive.calls {
+    if call.start_index < sent.start_index { continue }
+    some(:ok(news)) = call.result else continue
+    for item in news {
+      if item is :answered(controller, position) and controller == north {
+        return position is :open
+      }
+    }
+  }
+
+  false
+}

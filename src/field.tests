@@ -1,0 +1,121 @@
+// Simulated switchgear and controllers, which know where each switch really stands.
+import tasks
+import ./board { Board, Command }
+import ./drill { Controllers, News }
+import ./network { ControllerId, Network, Position }
+import ./samples
+
+// What a controller does with a command. It moves the switch unless the name says otherwise.
+pub type Conduct =
+  | prompt
+  | stuck
+  | late
+  | late_and_stuck
+  | silent
+  | silent_and_stuck
+  | crash
+  | crash_and_stuck
+  | answer_and_exit
+
+pub shared port Field = Switchgear { is_safe, sources, is_closed, move }
+
+pub type Switchgear { grid: Network, fault: Int, closed: List<Bool>, had_power: List<Bool> }
+
+pub fn Switchgear.new(board: Board) -> Switchgear {
+  closed = List.filled_by(board.grid.switches.size, id => {
+    board.grid.switches[id].position is :closed and not board.tripped.has(id)
+  })
+
+  had_power = List.filled_by(board.grid.nodes.size, node => {
+    not samples.sources_reaching(board.grid, closed, node).is_empty()
+  })
+
+  Switchgear { grid: board.grid, fault: board.fault, closed, had_power }
+}
+
+fn Switchgear.sources(self, node: Int) -> List<Int> {
+  samples.sources_reaching(@grid, @closed, node)
+}
+
+// No segment has two sources, the fault has none, and nobody has lost power.
+fn Switchgear.is_safe(self) -> Bool {
+  for node, had_power in @had_power {
+    count = @sources(node).size
+    if count > 1 or (had_power and count == 0) { return false }
+  }
+
+  @sources(@fault).is_empty()
+}
+
+fn Switchgear.is_closed(self, switch: Int) -> Bool { @closed[switch] }
+
+fn Switchgear.move(edit self, command: Command) {
+  @closed[command.switch] = command.to is :closed
+  for node in 0..@had_power.size {
+    @had_power[node] = @had_power[node] or @sources(node).size > 0
+  }
+}
+
+data Job { due: MonotonicTime, controller: ControllerId, command: Command, conduct: Conduct }
+
+// A prompt controller takes up to 90 ms, and a late one 3 s more.
+pub type FakeControllers {
+  conducts: List<Conduct>,  // For each switch. Those past the end are prompt.
+  lags: List<u8> = [],      // For each command in turn.
+  jobs: List<Job> = [],
+  exited: Set<ControllerId> = Set(),
+  unsent_news: List<News> = [],
+}
+
+pub fn FakeControllers.new(conducts: [Conduct], lags: [u8] = []) -> FakeControllers {
+  FakeControllers { conducts, lags: lags.reversed() }
+}
+
+pub FakeControllers is Controllers {
+  fn is_running(edit self, controller: ControllerId) -> Bool { not @exited.has(controller) }
+
+  fn send(edit self, controller: ControllerId, command: Command) {
+    expect not @exited.has(controller)
+    conduct = @conducts.get(command.switch) else :prompt
+    lag = 10ms * Int((@lags.pop() else 1) % 10)
+    due = Clock.monotonic() + lag + if conduct is :late | :late_and_stuck { 3s } else { 0s }
+    @jobs.push(Job { due, controller, command, conduct })
+    @jobs.sort_by(job => job.due)
+  }
+
+  fn receive(edit self, wait: Duration) -> Controllers.receive {
+    var news = replace(edit @unsent_news, [])
+    if news.is_empty() {
+      next = @jobs.first().map(job => max(job.due - Clock.monotonic(), 0s))
+      _ = tasks.sleep(min(next else wait, wait))
+    }
+
+    while @jobs.first() is some(job) and job.due <= Clock.monotonic() {
+      news.append(@finish(@jobs.remove(0)))
+    }
+
+    :ok(news)
+  }
+}
+
+fn FakeControllers.finish(edit self, job: Job) -> List<News> {
+  if job.conduct is :prompt | :late | :silent | :crash | :answer_and_exit {
+    Field.move(job.command)
+  }
+
+  position: Position = if Field.is_closed(job.command.switch) { :closed } else { :open }
+  match job.conduct {
+    :prompt | :stuck | :late | :late_and_stuck => [:answered(job.controller, position)]
+    :silent | :silent_and_stuck => []
+    :crash | :crash_and_stuck => {
+      @exited.add(job.controller)
+      [:exited(job.controller)]
+    }
+    :answer_and_exit => {
+      // The drill hears of this exit a round late.
+      @exited.add(job.controller)
+      @unsent_news.push(:exited(job.controller))
+      [:answered(job.controller, position)]
+    }
+  }
+}
