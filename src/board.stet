@@ -70,6 +70,13 @@ pub type Board {
   claim has_one_source_at_most(@grid, @tracked)
   claim is_dead(@grid, @tracked, @fault)
 
+  // However late an open is carried out, it takes nobody's power away.
+  claim every contact in @contacts {
+    if contact.unanswered() is some(command) and command.to is :open {
+      is_dead(@grid, @tracked, @grid.switches[command.switch].from)
+    }
+  }
+
 pub data JoinedSources { first: Text, second: Text }
 
 pub JoinedSources is Shown {
@@ -131,8 +138,6 @@ pub fn Board.permit(edit self, command: Command) -> Bool {
     (old self).is_isolated(switch.from) or (old self).is_isolated(switch.to)
   }
 
-  // Nobody who has power loses it.
-  claim if result and command.to is :open { is_dead(old @grid, old @tracked, switch.from) }
   claim if result {
     @tracked == (old @tracked).with_item_at(command.switch, :unknown)
       and @contacts == (old @contacts).with_item_at(switch.controller, :awaited(command))
@@ -143,11 +148,12 @@ pub fn Board.permit(edit self, command: Command) -> Bool {
   owner = @owner(command.switch)
   is_safe = match command.to {
     :open => @is_safe_to_open(command.switch)
-    :closed => @is_safe_to_close(command.switch)
+    :closed => @is_safe_to_close(command.switch) and not @meets_unanswered_open(command.switch)
   }
 
   if @contacts[owner] is not :idle or not is_safe { return false }
 
+  proof closing_joins_only_its_ends(@grid, @tracked, command.switch)
   @tracked[command.switch] = :unknown
   @contacts[owner] = :awaited(command)
   true
@@ -181,6 +187,24 @@ fn Board.is_safe_to_close(self, id: SwitchId) -> Bool {
     and found.sources(switch.from).size + found.sources(switch.to).size <= 1
     and not found.joins(@fault, switch.from)
     and not found.joins(@fault, switch.to)
+}
+
+// Power that was sent through such a switch would be cut off again if it opened late.
+fn Board.meets_unanswered_open(self, id: SwitchId) -> Bool {
+  require id < @tracked.size
+  claim result or every contact in @contacts {
+    if contact.unanswered() is some(command) and command.to is :open {
+      not touches(@grid, @tracked, id, @grid.switches[command.switch].from)
+    }
+  }
+
+  switch = @grid.switches[id]
+  found = feed(@grid, @tracked)
+  @contacts.any(contact => {
+    some(Command { switch: opening, to: :open }) = contact.unanswered() else return false
+    node = @grid.switches[opening].from
+    found.joins(node, switch.from) or found.joins(node, switch.to)
+  })
 }
 
 spec fn Board.stays_safe_when_unknown(self, id: Int) -> Bool {

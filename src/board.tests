@@ -95,3 +95,16 @@ test "a switch that carries power isn't opened" {
   var board = isolated_town()
   expect not board.permit(command("e1-e2", :open))
 }
+
+test "power isn't sent through a switch that may yet open" {
+  // n0 - n1, with n3 and n2 both hanging from n1.
+  wires = [(0, 1, 0), (1, 3, 0), (1, 2, 1)].map(((from, to, owner)) => Wire { from, to, owner })
+  var board = faulted(samples.wired(1, wires, closed: [0, 1, 2]), "n3")
+  expect board.permit(Command { switch: 1, to: :open })
+  expect board.permit(Command { switch: 2, to: :open })
+  board.record_answer(0, :open)
+  board.record_timeout(1)
+  expect not board.permit(Command { switch: 0, to: :closed })
+  board.record_answer(1, :open)
+  expect board.permit(Command { switch: 0, to: :closed })
+}

@@ -67,9 +67,14 @@ pub fn feed(grid: Network, states: [State]) -> Feed {
   Feed { islands, sources_by_island }
 }
 
-// The feed that can be counted on, through only the switches that are known to be closed.
-pub fn sure_feed(grid: Network, states: [State]) -> Feed {
-  feed(grid, states.map(state => if state is :closed { State.closed } else { State.open }))
+// The states that power can be counted on to flow through: an unknown switch is taken as open.
+pub fn known_closed(states: [State]) -> List<State> {
+  claim result.size == states.size
+  claim every id, state in result {
+    state == if states[id] is :closed { :closed } else { :open }
+  }
+
+  states.map(state => if state is :closed { State.closed } else { State.open })
 }
 
 fn find_islands(grid: Network, states: [State]) -> List<Size> {

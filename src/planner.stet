@@ -4,7 +4,7 @@
 // A drill ends because each switch moves at most twice. It's only opened while it's dead, closing
 // it makes it live for good, and one that fails isn't tried again.
 import ./board { Board, Command }
-import ./feed { State, feed, sure_feed }
+import ./feed { State, feed, known_closed }
 import ./network { SwitchId }
 
 // The commands that are worth sending now, best first. Sending one may rule out the others.
@@ -62,7 +62,7 @@ fn isolating_opens(board: Board, states: [State]) -> List<Command> {
 // so that a feeder takes back what it can before its neighbours are asked.
 fn restoring_closes(board: Board, states: [State]) -> List<Command> {
   possible = feed(board.grid, states)
-  sure = sure_feed(board.grid, states)
+  sure = feed(board.grid, known_closed(states))
 
   var breakers = List<Command>(), ties = List<Command>()
   for id, switch in board.grid.switches {

@@ -1,0 +1,108 @@
+import sim
+import ./drill { Controllers, Timing }
+import ./field { Conduct, FakeControllers, Field, Switchgear }
+import ./samples { SourceCount, Wire, carry_out, command, east, faulted, town }
+
+test "each dark segment has its cause" {
+  var board = faulted(town(), "n2")
+  carry_out(edit board, "n1-n2", :open)
+  expect supplies(board)[3..8]
+    == [:dark(:no_safe_route), :dark(:faulted), :dark(:not_isolated), :dark(:not_isolated), :fed]
+  expect not is_restored(supplies(board))
+}
+
+test "power that depends on a silent controller is unconfirmed" {
+  var board = faulted(town(), "n1")
+  carry_out(edit board, "n1-n2", :open)
+  expect board.permit(command("east-tie", :closed))
+  board.record_timeout(east)
+  expect supplies(board)[4..9].all(supply => supply is :unconfirmed)
+  board.record_answer(east, :closed)
+  expect is_restored(supplies(board))
+}
+
+// A switch of a generated network. Most begin closed, so that the fault has a feeder to black out.
+data Part { wire: Wire, openness: Openness, conduct: Conduct }
+type Openness = Int where 0 <= it < 4
+
+// A network with a fault on n3. A switch that would join two sources is left open.
+fn generated(source_count: SourceCount, parts: [Part]) -> Board {
+  wires = parts.map(part => part.wire)
+  unswitched = samples.wired(source_count, wires)
+  var conducts = List.filled(parts.size, false), closed = List<Int>()
+  for id, part in parts {
+    conducts[id] = part.openness < 3
+    if samples.sources_reaching(unswitched, conducts, unswitched.switches[id].from).size > 1 {
+      conducts[id] = false
+    }
+
+    if conducts[id] { closed.push(id) }
+  }
+
+  faulted(samples.wired(source_count, wires, closed), "n3")
+}
+
+fn run_safely(edit board: Board) {
+  always(
+    () => Field.is_safe(),
+    () => {
+      drill.run(edit board, Timing { timeout: 2s, grace: 5s }, _ => {})
+    },
+  )
+}
+
+test "on any network, the drill is safe and its list is true" (
+  source_count: SourceCount,
+  parts: [Part; 12],
+  lags: List<u8>,
+) {
+  var board = generated(source_count, parts)
+  with Field = Switchgear(board), Controllers = FakeControllers(parts.map(p => p.conduct), lags) {
+    run_safely(edit board)
+    for node, supply in supplies(board) {
+      if supply is :fed { expect Field.sources(node).size == 1 }
+      if supply is :dark(_) { expect Field.sources(node).is_empty() }
+    }
+  }
+}
+
+// A model of what can have power: all that a source can reach by switches that are closed or can
+// move, without touching what stuck switches hold to the fault.
+fn restorable(board: Board, is_stuck: [Bool]) -> List<Bool> {
+  grid = board.grid
+  is_closed = board.tracked.map(state => state is :closed)
+  var is_held = List.filled_by(grid.nodes.size, node => node == board.fault)
+  for _ in grid.nodes {
+    for id, switch in grid.switches {
+      if is_stuck[id] and is_closed[id] and (is_held[switch.from] or is_held[switch.to]) {
+        is_held[switch.from] = true
+        is_held[switch.to] = true
+      }
+    }
+  }
+
+  usable = List.filled_by(grid.switches.size, id => {
+    switch = grid.switches[id]
+    (is_closed[id] or not is_stuck[id]) and not is_held[switch.from] and not is_held[switch.to]
+  })
+
+  List.filled_by(grid.nodes.size, node => samples.sources_reaching(grid, usable, node).size > 0)
+}
+
+test "if every controller answers in the end, all that can have power gets it" (
+  source_count: SourceCount,
+  parts: [Part; 12],
+  lags: List<u8>,
+) {
+  conducts = parts.map(part => {
+    if part.conduct is :stuck | :late | :late_and_stuck { part.conduct } else { :prompt }
+  })
+
+  var board = generated(source_count, parts)
+  expected = restorable(board, conducts.map(conduct => conduct is :stuck | :late_and_stuck))
+  with Field = Switchgear(board), Controllers = FakeControllers(conducts, lags) {
+    run_safely(edit board)
+  }
+
+  expect supplies(board).map(supply => supply is :fed) == expected
+}
