@@ -1,0 +1,61 @@
+// The words that the operator reads.
+import ./board { Board, Command }
+import ./drill { Event }
+import ./network { Network }
+import ./outcome { Cause, Supply }
+
+// The fault, the plan, and the heading that the timeline goes under.
+pub fn opening(board: Board, plan: [Command]) -> Text {
+  grid = board.grid
+  tripped = board.tripped.map(id => grid.switches[id].name).join(", ")
+  trip = if tripped.is_empty() { "It's already dead." } else { "Protection tripped {tripped}." }
+  steps = plan.map(command => "{owner_name(grid, command)}: {command.describe(grid)}")
+  "Fault on {grid.nodes[board.fault]}. {trip}\n{section("Plan", steps)}\n\nTimeline"
+}
+
+pub fn timeline_entry(grid: Network, elapsed: Duration, event: Event) -> Text {
+  words = match event {
+    :sent(command) => "{owner_name(grid, command)} is told to {command.describe(grid)}"
+    :done(command) => "{owner_name(grid, command)} acknowledges: {command.describe(grid)}"
+    :failed(command) => "{owner_name(grid, command)} FAILED to {command.describe(grid)}"
+    :timed_out(id) => "{grid.controllers[id]} TIMED OUT, so its switches are unknown"
+    :reported_again(id) => "{grid.controllers[id]} reports again, so its switches are known"
+    :exited(id) => "{grid.controllers[id]} EXITED, so its switches stay as they are"
+    :lost(id) => "{grid.controllers[id]} EXITED without answering, so its switches are unknown"
+    :sources_in_doubt(a, b) =>
+      "WARNING: unknown switches may join the sources {grid.nodes[a]} and {grid.nodes[b]}"
+  }
+
+  "{elapsed.float_seconds().to_fixed(3).pad_start(8)}s  {words}"
+}
+
+// The segments that are dark, and any that may be.
+pub fn closing(grid: Network, supplies: [Supply]) -> Text {
+  var dark = List<Text>(), unconfirmed = List<Text>()
+  for node, supply in supplies {
+    match supply {
+      :fed => {}
+      :unconfirmed => unconfirmed.push(grid.nodes[node])
+      :dark(cause) => dark.push("{grid.nodes[node]}: {explain(cause)}")
+    }
+  }
+
+  text = section("Left dark", dark)
+  if unconfirmed.is_empty() { return text }
+  "{text}\n{section("May be dark, since their power depends on an unknown switch", unconfirmed)}"
+}
+
+table explain(cause: Cause) -> Str {
+  :faulted       => "faulted"
+  :not_isolated  => "not known to be isolated from the fault"
+  :no_safe_route => "no source could safely be switched to it"
+}
+
+fn owner_name(grid: Network, command: Command) -> Str {
+  grid.controllers[grid.switches[command.switch].controller]
+}
+
+// Begins with a blank line.
+fn section(heading: Str, items: [Text]) -> Text {
+  "\n{heading}\n  {if items.is_empty() { "nothing to do" } else { items.join("\n  ") }}"
+}
