@@ -2,8 +2,15 @@
 import cli
 import io
 import system
+import ./board { Board }
 import ./controller
+import ./drill { Controllers, Timing }
 import ./network { Network }
+import ./outcome
+import ./planner
+import ./processes { Processes }
+import ./protocol { OwnedSwitch, Setup }
+import ./report
 
 // Rehearses restoring power after a feeder fault.
 type Mode =
@@ -11,27 +18,67 @@ type Mode =
   | controller(name: Text)  // act as one feeder's controller, which `run` starts for you
 
 data Options {
-  network: cli.File,  // the sources, segments and switches, as JSON
+  network: cli.File,      // the sources, segments and switches, as JSON
+  fault: Text,            // the faulted segment
+  timeout: Timeout = 2s,  // how long a controller has to answer
+  grace: Grace = 5s,      // how much longer to stay open for a late answer
 }
+
+type Timeout = Duration where it > 0s, "must be more than 0s"
+type Grace = Duration where it >= 0s, "can't be negative"
 
 Mode is cli.Cli
-Options is cli.Cli { network as "NETWORK" }
 
-// Something that the operator has to correct before a drill can start.
-type BadInput { message: Text }
-
-fn load(file: cli.File) -> Network {
-  contents = io.read(file.path()) catch e { fail BadInput { message: "{e}" } }
-  network.parse(contents) catch e { fail BadInput { message: "{file}: {e}" } }
+Options is cli.Cli {
+  network as "NETWORK"
+  fault as "--fault SEGMENT"
+  timeout as "--timeout DURATION"
+  grace as "--grace DURATION"
 }
 
-fn run_drill(options: Options) -> u8 {
-  grid = load(options.network) catch e {
-    return io.report(2, "drill: {system.unquoted_line(e.message)}")
+// Why a drill can't start.
+type Refusal { message: Text }
+
+fn load(options: Options) -> Board {
+  file = options.network
+  contents = io.read(file.path()) catch e { fail Refusal { message: "{e}" } }
+  grid = network.parse(contents) catch e { fail Refusal { message: "{file}: {e}" } }
+  fault = grid.find_segment(options.fault)
+    else fail Refusal { message: "--fault: there's no segment named {options.fault}" }
+  Board(grid, fault) catch e { fail Refusal { message: "{file}: {e}" } }
+}
+
+// What each controller is told when it starts.
+fn setups(board: Board, options: Options) -> List<Setup> {
+  var all = List.filled(board.contacts.size, Setup { switches: [], lateness: options.timeout })
+  for id, switch in board.grid.switches {
+    position = if board.tripped.has(id) { :open } else { switch.position }
+    all[switch.controller].switches.push(OwnedSwitch { name: switch.name, position, trouble: none })
   }
 
-  Console.print("{grid.switches.size} switches")
-  0
+  all
+}
+
+// Returns whether every healthy segment has power.
+fn run_drill(options: Options) -> Bool {
+  var board = load(options)
+  grid = board.grid
+  var running = Processes.start(grid, setups(board, options)) catch e {
+    fail Refusal { message: "can't start the controller {e.controller}: {e.reason}" }
+  }
+
+  Console.print(report.opening(board, planner.plan(board)))
+  start = Clock.monotonic()
+  with Controllers = edit running {
+    drill.run(edit board, Timing { timeout: options.timeout, grace: options.grace }, event => {
+      Console.print(report.timeline_entry(grid, Clock.monotonic() - start, event))
+    })
+  }
+
+  running.stop()
+  supplies = outcome.supplies(board)
+  Console.print(report.closing(grid, supplies))
+  outcome.is_restored(supplies)
 }
 
 fn run_controller(name: Str) -> u8 {
@@ -44,7 +91,13 @@ fn run_controller(name: Str) -> u8 {
 
 fn main() -> u8 {
   match cli.read<Mode>("drill") catch e { return cli.report(e) } {
-    :run(options) => run_drill(options)
+    :run(options) => {
+      is_restored = run_drill(options) catch e {
+        return io.report(2, "drill: {system.unquoted_line(e.message)}")
+      }
+
+      if is_restored { 0 } else { 1 }
+    }
     :controller(name) => run_controller(name)
   }
 }

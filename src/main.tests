@@ -1,10 +1,16 @@
 // These tests run the real main on a simulated machine.
+import exec { Script }
 import server/scenarios { CommandResult, run_command }
 import ./samples
 
 fn with_drill(scene: fn()) {
-  files: [(Str, [u8])] = [("town.json", samples.town_json), ("empty.json", `{}`)]
-  scenarios.run(main, autostart: false, files: files, scene)
+  joined = samples.town_json.replace(`"open"`, `"closed"`)
+  files: [(Str, [u8])] = [
+    ("town.json", samples.town_json),
+    ("empty.json", `{}`),
+    ("joined.json", joined),
+  ]
+  scenarios.run(main, autostart: false, files: files, other_programs: _ => main(), scene)
 }
 
 fn refusal(message: Str) -> CommandResult {
@@ -13,8 +19,92 @@ fn refusal(message: Str) -> CommandResult {
 
 test "a network that can't be loaded is refused" with scenarios {
   with_drill(() => {
-    expect run_command("run lost.json") == refusal(`"lost.json": no such file or folder`)
-    expect run_command("run empty.json") == refusal(`empty.json: "sources": is needed`)
+    expect run_command("run lost.json --fault n2") == refusal(`"lost.json": no such file or folder`)
+    expect run_command("run empty.json --fault n2") == refusal(`empty.json: "sources": is needed`)
+    expect run_command("run joined.json --fault n2")
+      == refusal("joined.json: closed switches already join the sources north and east")
+  })
+}
+
+test "a fault has to be on a segment" with scenarios {
+  with_drill(() => {
+    expect run_command("run town.json --fault north")
+      == refusal("--fault: there's no segment named north")
+  })
+}
+
+// The lines that come after the plan, without their times.
+fn story(ended: CommandResult) -> List<Text> {
+  lines = ended.stdout.lines()
+  timeline = lines.find("Timeline") else panic("there's no timeline in {ended}")
+  lines[timeline + 1..]
+    .filter(line => not line.is_empty())
+    .map(line => copy (line.cut_text("s  ").1 else line).trim())
+}
+
+test "a drill restores every healthy segment" with scenarios {
+  with_drill(() => {
+    ended = run_command("run town.json --fault n1")
+    expect ended.exit_code == 0 and ended.stderr == ""
+    expect ended.stdout.starts_with("Fault on n1. Protection tripped north-breaker.\n\nPlan\n")
+    expect story(ended) == [
+      "North is told to open n1-n2",
+      "North acknowledges: open n1-n2",
+      "East is told to close east-tie",
+      "East acknowledges: close east-tie",
+      "Left dark",
+      "n1: faulted",
+    ]
+  })
+}
+
+test "a controller that has exited is sent nothing, and another stands in" with scenarios {
+  with_drill(() => {
+    Exec.register("/proc/self/exe", Script { code: 1 }, ["East"])
+    ended = run_command("run town.json --fault n1")
+    expect ended.exit_code == 0
+    expect story(ended).has("East EXITED, so its switches stay as they are")
+    expect story(ended).has("West acknowledges: close west-tie")
+    expect not Exec.stdin_of(1).contains(`"to"`)
+  })
+}
+
+test "an answer that fits no command counts for nothing" with scenarios {
+  with_drill(() => {
+    answer = each("done", `{"switch":"n2-n3","position":"open"}`)
+    script = Script { steps: [:read_until(`"to"`), :stdout("{answer}\n"), :read_to_end] }
+    Exec.register("/proc/self/exe", script, ["North"])
+    ended = run_command("run town.json --fault n1")
+    expect ended.exit_code == 1
+    expect ended.stderr == "drill: stopping North, whose answer fits no command\n"
+    expect story(ended)[..3] == [
+      "North is told to open n1-n2",
+      "North EXITED without answering, so its switches are unknown",
+      "Left dark",
+    ]
+  })
+}
+
+test "an answer may come in pieces" with scenarios {
+  with_drill(() => {
+    steps: List<exec.ScriptStep> = [
+      :read_until(`"to"`),
+      :stdout(`{"switch":"n1-n2",`),
+      :sleep(1s),
+      :stdout(`"position":"open"}` + "\n"),
+      :read_to_end,
+    ]
+
+    Exec.register("/proc/self/exe", Script { steps }, ["North"])
+    expect run_command("run town.json --fault n1").exit_code == 0
+  })
+}
+
+test "no drill starts without all its controllers" with scenarios {
+  with_drill(() => {
+    Exec.register("/proc/self/exe", Script { runnable: false }, ["West"])
+    expect run_command("run town.json --fault n1")
+      == refusal("can't start the controller West: the program can't be run")
   })
 }
 
