@@ -5,11 +5,11 @@ import system
 import ./board { Board }
 import ./controller
 import ./drill { Controllers, Timing }
-import ./network { Network }
+import ./network { Network, SwitchId }
 import ./outcome
 import ./planner
 import ./processes { Processes }
-import ./protocol { OwnedSwitch, Setup }
+import ./protocol { OwnedSwitch, Setup, Trouble }
 import ./report
 
 // Rehearses restoring power after a feeder fault.
@@ -22,6 +22,10 @@ data Options {
   fault: Text,            // the faulted segment
   timeout: Timeout = 2s,  // how long a controller has to answer
   grace: Grace = 5s,      // how much longer to stay open for a late answer
+  stuck: List<Text>,      // a switch that fails to move
+  late: List<Text>,       // a switch whose controller takes 1.5 timeouts to move it and answer
+  silent: List<Text>,     // a switch whose controller moves it and never answers
+  crash: List<Text>,      // a switch whose controller moves it and exits
 }
 
 type Timeout = Duration where it > 0s, "must be more than 0s"
@@ -34,6 +38,10 @@ Options is cli.Cli {
   fault as "--fault SEGMENT"
   timeout as "--timeout DURATION"
   grace as "--grace DURATION"
+  stuck as "--stuck SWITCH"
+  late as "--late SWITCH"
+  silent as "--silent SWITCH"
+  crash as "--crash SWITCH"
 }
 
 // Why a drill can't start.
@@ -48,12 +56,37 @@ fn load(options: Options) -> Board {
   Board(grid, fault) catch e { fail Refusal { message: "{file}: {e}" } }
 }
 
+fn troubles(grid: Network, options: Options) -> Map<SwitchId, Trouble> {
+  var by_switch = Map<SwitchId, Trouble>()
+  for trouble in Trouble.all {
+    names = match trouble {
+      :stuck => options.stuck
+      :late => options.late
+      :silent => options.silent
+      :crash => options.crash
+    }
+
+    for name in names {
+      id = grid.find_switch(name)
+        else fail Refusal { message: "--{trouble.name}: there's no switch named {name}" }
+      if by_switch.get_or_insert(id, trouble) != trouble {
+        fail Refusal { message: "switch {name} is given two kinds of trouble" }
+      }
+    }
+  }
+
+  by_switch
+}
+
 // What each controller is told when it starts.
 fn setups(board: Board, options: Options) -> List<Setup> {
-  var all = List.filled(board.contacts.size, Setup { switches: [], lateness: options.timeout })
+  by_switch = troubles(board.grid, options)
+  lateness = options.timeout + options.timeout / 2
+  var all = List.filled(board.contacts.size, Setup { switches: [], lateness })
   for id, switch in board.grid.switches {
     position = if board.tripped.has(id) { :open } else { switch.position }
-    all[switch.controller].switches.push(OwnedSwitch { name: switch.name, position, trouble: none })
+    owned = OwnedSwitch { name: switch.name, position, trouble: by_switch.get(id) }
+    all[switch.controller].switches.push(owned)
   }
 
   all
@@ -63,7 +96,8 @@ fn setups(board: Board, options: Options) -> List<Setup> {
 fn run_drill(options: Options) -> Bool {
   var board = load(options)
   grid = board.grid
-  var running = Processes.start(grid, setups(board, options)) catch e {
+  controller_setups = setups(board, options)
+  var running = Processes.start(grid, controller_setups) catch e {
     fail Refusal { message: "can't start the controller {e.controller}: {e.reason}" }
   }
 

@@ -136,3 +136,69 @@ test "a controller refuses a switch that isn't its own" with scenarios {
       == refusal("controller North: this controller doesn't own b")
   })
 }
+
+test "trouble has to name a switch, and only one kind for each" with scenarios {
+  with_drill(() => {
+    expect run_command("run town.json --fault n2 --late n2")
+      == refusal("--late: there's no switch named n2")
+    expect run_command("run town.json --fault n2 --late n1-n2 --crash n1-n2")
+      == refusal("switch n1-n2 is given two kinds of trouble")
+  })
+}
+
+test "a stuck switch costs one more segment" with scenarios {
+  with_drill(() => {
+    ended = run_command("run town.json --fault n2 --stuck n2-n3")
+    expect ended.exit_code == 1
+    expect story(ended).has("North FAILED to open n2-n3")
+    expect story(ended).last_items(3)
+      == ["Left dark", "n2: faulted", "n3: not known to be isolated from the fault"]
+  })
+}
+
+test "a late controller holds the tie back until it reports" with scenarios {
+  with_drill(() => {
+    ended = run_command("run town.json --fault n1 --late n1-n2")
+    expect ended.exit_code == 0
+    expect story(ended)[..5] == [
+      "North is told to open n1-n2",
+      "North TIMED OUT, so its switches are unknown",
+      "North reports again, so its switches are known",
+      "North acknowledges: open n1-n2",
+      "East is told to close east-tie",
+    ]
+
+    expect run_command("run town.json --fault n1 --late n1-n2 --grace 0s").exit_code == 1
+  })
+}
+
+test "no second tie closes after one that's never answered" with scenarios {
+  with_drill(() => {
+    trouble = each("--silent", "--crash")
+    ended = run_command("run town.json --fault n1 {trouble} east-tie")
+    expect ended.exit_code == 1 and ended.stderr == ""
+    expect not ended.stdout.contains("west-tie")
+    expect story(ended).last_items(6) == [
+      "May be dark, since their power depends on an unknown switch",
+      "n2",
+      "n3",
+      "n4",
+      "e1",
+      "e2",
+    ]
+  })
+}
+
+test "whichever process is killed or held up, the ties close one at a time" with scenarios {
+  with_drill(() => {
+    ended = simulate(() => run_command("run town.json --fault n1 --stuck east-tie"))
+    expect not ended.stderr.contains("panic")
+    if ended.stdout.contains("West is told") {
+      lines = story(ended)
+      before = lines[..lines.find("West is told to close west-tie") else panic("it was told")]
+      expect before.has("North acknowledges: open n1-n2")
+      expect before.has("East FAILED to close east-tie")
+        or not before.has("East is told to close east-tie")
+    }
+  })
+}
