@@ -8,9 +8,14 @@ states. But a tie between two live feeders then counts as closed, though nobody 
 three can only hold if such a controller is never sent a command, and then a fault on its feeder
 can't even be isolated.
 
-So the drill does command it. No close is sent that would give a segment two sources under the
-spec's states, and no segment ever really has two, but a timeout alone can leave the drill unable to
-rule it out. It then says so in the timeline, and closes nothing there.
+Both answers are built, and the question is which should be the default.
+
+- By default the drill does command it, since otherwise a fault on any feeder that owns a tie gets no
+  switching at all. No close is sent that would give a segment two sources under the spec's states,
+  and no segment ever really has two. But a timeout alone can leave the drill unable to rule it out.
+  It then puts a warning in the timeline, and closes nothing there.
+- `--strict` keeps the spec to the letter. It holds back any command whose timeout would show two
+  sources, and leaves those segments dark. `--fault e1` on examples/town.json shows the difference.
 
 ## Rules that must always hold
 

@@ -44,6 +44,9 @@ pub type Board {
   pub readonly grid: Network,
   pub readonly fault: NodeId,
 
+  // Whether to command a controller only if its timing out couldn't put two sources in doubt.
+  pub readonly is_strict: Bool,
+
   // The switches that protection opened before the drill began.
   pub readonly tripped: List<SwitchId>,
 
@@ -70,6 +73,10 @@ pub type Board {
   claim has_one_source_at_most(@grid, @tracked)
   claim is_dead(@grid, @tracked, @fault)
 
+  claim if @is_strict {
+    has_one_source_at_most(@grid, if_nobody_answers(@grid, @tracked, @contacts))
+  }
+
   // However late an open is carried out, it takes nobody's power away.
   claim every contact in @contacts {
     if contact.unanswered() is some(command) and command.to is :open {
@@ -86,7 +93,7 @@ pub JoinedSources is Shown {
 }
 
 // The board just after the fault, when protection has cut it off from its source.
-pub fn Board.new(take grid: Network, fault: NodeId) -> Board {
+pub fn Board.new(take grid: Network, fault: NodeId, is_strict: Bool = false) -> Board {
   proved require grid.source_count <= fault < grid.nodes.size
 
   var tracked = grid.switches.map(switch => state_at(switch.position))
@@ -105,7 +112,8 @@ pub fn Board.new(take grid: Network, fault: NodeId) -> Board {
   proof opening_joins_nothing(grid, loaded, tracked)
   if not is_cut_off(grid, tracked, fault) { panic("the trip left the fault live") }
   contacts = List.filled(grid.controllers.size, Contact.idle)
-  Board { grid, fault, tripped, tracked, contacts }
+  proof opening_joins_nothing(grid, tracked, if_nobody_answers(grid, tracked, contacts))
+  Board { grid, fault, is_strict, tripped, tracked, contacts }
 }
 
 pub fn Board.owner(self, switch: SwitchId) -> ControllerId { @grid.switches[switch].controller }
@@ -120,6 +128,36 @@ pub fn Board.states(self) -> List<State> {
 
   List.filled_by(@tracked.size, id => {
     if @contacts[@owner(id)] is :silent(_) | :lost { State.unknown } else { @tracked[id] }
+  })
+}
+
+// In a strict drill, no segment has two sources even if every unknown switch is closed.
+pub proof fn strict_states_have_one_source(board: Board) {
+  claim if board.is_strict { has_one_source_at_most(board.grid, board.states()) }
+
+  worst = if_nobody_answers(board.grid, board.tracked, board.contacts)
+  opening_joins_nothing(board.grid, worst, board.states())
+}
+
+// The states that there would be if every controller that has a command timed out.
+fn if_nobody_answers(grid: Network, tracked: [State], contacts: [Contact]) -> List<State> {
+  proved require tracked.size == grid.switches.size and contacts.size == grid.controllers.size
+  claim result.size == tracked.size
+  claim every id, state in result {
+    state
+      == if contacts[grid.switches[id].controller] is :idle | :exited {
+        tracked[id]
+      } else {
+        :unknown
+      }
+  }
+
+  List.filled_by(tracked.size, id => {
+    if contacts[grid.switches[id].controller] is :idle | :exited {
+      tracked[id]
+    } else {
+      State.unknown
+    }
   })
 }
 
@@ -153,9 +191,17 @@ pub fn Board.permit(edit self, command: Command) -> Bool {
 
   if @contacts[owner] is not :idle or not is_safe { return false }
 
+  var tracked = @tracked, contacts = @contacts
+  tracked[command.switch] = :unknown
+  contacts[owner] = :awaited(command)
+  if @is_strict
+      and find_joined_sources(@grid, if_nobody_answers(@grid, tracked, contacts)) is not none {
+    return false
+  }
+
   proof closing_joins_only_its_ends(@grid, @tracked, command.switch)
-  @tracked[command.switch] = :unknown
-  @contacts[owner] = :awaited(command)
+  @tracked = tracked
+  @contacts = contacts
   true
 }
 
@@ -221,10 +267,12 @@ pub fn Board.record_answer(edit self, controller: ControllerId, position: Positi
 
   command = @contacts[controller].unanswered() else panic("an answer follows a command")
   spec before = @tracked
+  spec worst = if_nobody_answers(@grid, @tracked, @contacts)
   @tracked[command.switch] = state_at(position)
   @contacts[controller] = :idle
   if position != command.to { @stuck.add(command.switch) }
   proof opening_joins_nothing(@grid, before, @tracked)
+  proof opening_joins_nothing(@grid, worst, if_nobody_answers(@grid, @tracked, @contacts))
 }
 
 pub fn Board.record_timeout(edit self, controller: ControllerId) {
@@ -234,7 +282,9 @@ pub fn Board.record_timeout(edit self, controller: ControllerId) {
     and @contacts == (old @contacts).with_item_at(controller, :silent(command))
 
   :awaited(command) = @contacts[controller] else panic("a timeout follows a command")
+  spec worst = if_nobody_answers(@grid, @tracked, @contacts)
   @contacts[controller] = :silent(command)
+  proof opening_joins_nothing(@grid, worst, if_nobody_answers(@grid, @tracked, @contacts))
 }
 
 // If the controller had answered everything, its switches stay where it reported them.
@@ -246,7 +296,9 @@ pub fn Board.record_exit(edit self, controller: ControllerId) {
     if (old @contacts)[controller] is :idle | :exited { :exited } else { :lost },
   )
 
+  spec worst = if_nobody_answers(@grid, @tracked, @contacts)
   @contacts[controller] = if @contacts[controller] is :idle | :exited { :exited } else { :lost }
+  proof opening_joins_nothing(@grid, worst, if_nobody_answers(@grid, @tracked, @contacts))
 }
 
 // The closed switches by which power leaves a source on its way to the fault.

@@ -28,6 +28,7 @@ pub type Event =
   | exited(ControllerId)
   | lost(ControllerId)
   | sources_in_doubt(NodeId, NodeId)
+  | held_back(Command)  // The interlock still refused it when the drill ended.
 
 // Runs until there's nothing left to send or to wait for, and passes on each event as it happens.
 pub fn run(edit board: Board, timing: Timing, record: fn(Event)) {
@@ -43,7 +44,7 @@ pub fn run(edit board: Board, timing: Timing, record: fn(Event)) {
         record(event)
         0s
       }
-      none => time_to_next_deadline(board, deadlines, timing.grace) else return
+      none => time_to_next_deadline(board, deadlines, timing.grace) else break
     }
 
     // News is taken first, so an answer that has already come is never counted as a timeout.
@@ -62,6 +63,8 @@ pub fn run(edit board: Board, timing: Timing, record: fn(Event)) {
       }
     }
   }
+
+  for command in planner.proposals(board) { record(:held_back(command)) }
 }
 
 // Sends the best command that the interlock permits, unless it finds that controller gone.

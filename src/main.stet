@@ -22,6 +22,7 @@ data Options {
   fault: Text,            // the faulted segment
   timeout: Timeout = 2s,  // how long a controller has to answer
   grace: Grace = 5s,      // how much longer to stay open for a late answer
+  strict: Bool,           // send no command whose timeout would leave two sources possibly joined
   stuck: List<Text>,      // a switch that fails to move
   late: List<Text>,       // a switch whose controller takes 1.5 timeouts to move it and answer
   silent: List<Text>,     // a switch whose controller moves it and never answers
@@ -53,7 +54,7 @@ fn load(options: Options) -> Board {
   grid = network.parse(contents) catch e { fail Refusal { message: "{file}: {e}" } }
   fault = grid.find_segment(options.fault)
     else fail Refusal { message: "--fault: there's no segment named {options.fault}" }
-  Board(grid, fault) catch e { fail Refusal { message: "{file}: {e}" } }
+  Board(grid, fault, is_strict: options.strict) catch e { fail Refusal { message: "{file}: {e}" } }
 }
 
 fn troubles(grid: Network, options: Options) -> Map<SwitchId, Trouble> {

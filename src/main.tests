@@ -202,3 +202,31 @@ test "whichever process is killed or held up, the ties close one at a time" with
     }
   })
 }
+
+test "a strict drill closes one switch at a time, where two timeouts could meet" with scenarios {
+  with_drill(() => {
+    ended = run_command("run town.json --fault n2 --strict")
+    expect ended.exit_code == 0
+    expect story(ended)[4..8] == [
+      "North is told to close north-breaker",
+      "North acknowledges: close north-breaker",
+      "East is told to close east-tie",
+      "East acknowledges: close east-tie",
+    ]
+  })
+}
+
+test "only a strict drill leaves alone a controller whose tie leads to a live feeder"
+    with scenarios {
+  with_drill(() => {
+    expect run_command("run town.json --fault e1").exit_code == 0
+    ended = run_command("run town.json --fault e1 --strict")
+    expect ended.exit_code == 1
+    expect story(ended) == [
+      "HELD BACK, since it can't be shown to be safe: open e1-e2",
+      "Left dark",
+      "e1: faulted",
+      "e2: not known to be isolated from the fault",
+    ]
+  })
+}

@@ -26,7 +26,7 @@ data Part { wire: Wire, openness: Openness, conduct: Conduct }
 type Openness = Int where 0 <= it < 4
 
 // A network with a fault on n3. A switch that would join two sources is left open.
-fn generated(source_count: SourceCount, parts: [Part]) -> Board {
+fn generated(source_count: SourceCount, parts: [Part], is_strict: Bool = false) -> Board {
   wires = parts.map(part => part.wire)
   unswitched = samples.wired(source_count, wires)
   var conducts = List.filled(parts.size, false), closed = List<Int>()
@@ -39,7 +39,7 @@ fn generated(source_count: SourceCount, parts: [Part]) -> Board {
     if conducts[id] { closed.push(id) }
   }
 
-  faulted(samples.wired(source_count, wires, closed), "n3")
+  faulted(samples.wired(source_count, wires, closed), "n3", is_strict)
 }
 
 fn run_safely(edit board: Board) {
@@ -63,6 +63,29 @@ test "on any network, the drill is safe and its list is true" (
       if supply is :fed { expect Field.sources(node).size == 1 }
       if supply is :dark(_) { expect Field.sources(node).is_empty() }
     }
+  }
+}
+
+test "a strict drill never has two sources in doubt" (
+  source_count: SourceCount,
+  parts: [Part; 12],
+  lags: List<u8>,
+) {
+  var board = generated(source_count, parts, is_strict: true)
+  with Field = Switchgear(board), Controllers = FakeControllers(parts.map(p => p.conduct), lags) {
+    always(
+      () => Field.is_safe(),
+      () => {
+        drill.run(edit board, Timing { timeout: 2s, grace: 5s }, event => {
+          expect event is not :sources_in_doubt(_, _)
+        })
+      },
+    )
+  }
+
+  conducts = board.states().map(state => state is not :open)
+  for node in 0..board.grid.nodes.size {
+    expect samples.sources_reaching(board.grid, conducts, node).size <= 1
   }
 }
 

@@ -22,6 +22,7 @@ pub fn timeline_entry(grid: Network, elapsed: Duration, event: Event) -> Text {
     :reported_again(id) => "{grid.controllers[id]} reports again, so its switches are known"
     :exited(id) => "{grid.controllers[id]} EXITED, so its switches stay as they are"
     :lost(id) => "{grid.controllers[id]} EXITED without answering, so its switches are unknown"
+    :held_back(command) => "HELD BACK, since it can't be shown to be safe: {command.describe(grid)}"
     :sources_in_doubt(a, b) =>
       "WARNING: unknown switches may join the sources {grid.nodes[a]} and {grid.nodes[b]}"
   }
@@ -57,5 +58,5 @@ fn owner_name(grid: Network, command: Command) -> Str {
 
 // Begins with a blank line.
 fn section(heading: Str, items: [Text]) -> Text {
-  "\n{heading}\n  {if items.is_empty() { "nothing to do" } else { items.join("\n  ") }}"
+  "\n{heading}\n  {if items.is_empty() { "nothing" } else { items.join("\n  ") }}"
 }

@@ -17,7 +17,7 @@ test "the opening has the trip and the plan" {
 test "a fault on a dead segment with nothing around it needs no switching" {
   board = faulted(samples.wired(1, List<Wire>()), "n1")
   expect opening(board, planner.plan(board))
-    == "Fault on n1. It's already dead.\n\nPlan\n  nothing to do\n\nTimeline"
+    == "Fault on n1. It's already dead.\n\nPlan\n  nothing\n\nTimeline"
 }
 
 fn words_for(event: Event) -> Text {
@@ -32,6 +32,7 @@ test words_for {
   :reported_again(east)                 => "East reports again, so its switches are known"
   :exited(east)                         => "East EXITED, so its switches stay as they are"
   :lost(east)                           => "East EXITED without answering, so its switches are unknown"
+  :held_back(command("n1-n2", :open))   => "HELD BACK, since it can't be shown to be safe: open n1-n2"
   :sources_in_doubt(0, 2)               => "WARNING: unknown switches may join the sources north and west"
 }
 

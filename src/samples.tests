@@ -10,9 +10,9 @@ pub fn town() -> Network {
   network.parse(town_json) catch e { panic("{e}") }
 }
 
-pub fn faulted(take grid: Network, segment: Str) -> Board {
+pub fn faulted(take grid: Network, segment: Str, is_strict: Bool = false) -> Board {
   fault = grid.find_segment(segment) else panic("no such segment")
-  Board(grid, fault) catch e { panic("{e}") }
+  Board(grid, fault, is_strict) catch e { panic("{e}") }
 }
 
 // The town's controllers.
