@@ -5,6 +5,8 @@ import ./network { Network, NodeId, Position }
 pub type State = open | closed | unknown
 
 pub fn state_at(position: Position) -> State {
+  claim (result is :open) == (position is :open) and result is not :unknown
+
   match position {
     :open => :open
     :closed => :closed

@@ -12,6 +12,9 @@ import ./processes { Processes }
 import ./protocol { OwnedSwitch, Setup, Trouble }
 import ./report
 
+// Every command goes by way of the interlock.
+claim never uses Controllers.send except [drill.send_next]
+
 // Rehearses restoring power after a feeder fault.
 type Mode =
   | run(Options)            // run a drill
