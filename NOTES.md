@@ -27,3 +27,20 @@ Both answers are built, and the question is which should be the default.
 5. No command is sent to a controller whose process has exited.
 6. The drill never cuts off a segment that has power.
 7. Every segment that ends without power is listed.
+
+## Other rules
+
+- Only a command moves a switch. So one answer from a silent controller makes all its switches known
+  again, and a controller that exits with nothing to answer leaves its switches as it reported them.
+- Every segment but the faulted one counts as healthy, and is picked up even if it was already dead
+  in the file. Sources have no limit on their load.
+- Breakers are closed before ties, and otherwise switches are tried in the file's order.
+- No close is sent while any open is awaited. Once an open has timed out, it only holds up the
+  closes that depend on it, or that would send power through it.
+- A controller has one command at a time, and gets no other while it's silent.
+- A switch that fails isn't tried again, and a controller that exits isn't restarted.
+- A segment that may already be fed, through an unknown switch, is left alone.
+- A controller whose answer fits no command is stopped, and counts as having exited.
+- Loops are allowed within one source's feeders. A file whose closed switches join two sources is
+  refused.
+- Sources and segments share one set of names. No name is blank or has control characters.
