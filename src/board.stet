@@ -103,16 +103,11 @@ pub fn Board.new(take grid: Network, fault: NodeId, is_strict: Bool = false) -> 
 
   spec loaded = tracked
   tripped = breakers_feeding(grid, fault)
-  for id in tripped {
-    invariant conducts_no_more(tracked, loaded)
-
-    tracked[id] = :open
-  }
+  for id in tripped { tracked[id] = :open }
 
   proof opening_joins_nothing(grid, loaded, tracked)
   if not is_cut_off(grid, tracked, fault) { panic("the trip left the fault live") }
   contacts = List.filled(grid.controllers.size, Contact.idle)
-  proof opening_joins_nothing(grid, tracked, if_nobody_answers(grid, tracked, contacts))
   Board { grid, fault, is_strict, tripped, tracked, contacts }
 }
 
@@ -134,9 +129,6 @@ pub fn Board.states(self) -> List<State> {
 // In a strict drill, no segment has two sources even if every unknown switch is closed.
 pub proof fn strict_states_have_one_source(board: Board) {
   claim if board.is_strict { has_one_source_at_most(board.grid, board.states()) }
-
-  worst = if_nobody_answers(board.grid, board.tracked, board.contacts)
-  opening_joins_nothing(board.grid, worst, board.states())
 }
 
 // The states that there would be if every controller that has a command timed out.
@@ -213,7 +205,6 @@ fn Board.is_safe_to_open(self, id: SwitchId) -> Bool {
 
   claim if result { @stays_safe_when_unknown(id) }
 
-  proof opening_joins_nothing(@grid, @tracked, @tracked)
   @tracked[id] is :closed and is_cut_off(@grid, @tracked, @grid.switches[id].from)
 }
 
@@ -266,12 +257,10 @@ pub fn Board.record_answer(edit self, controller: ControllerId, position: Positi
   claim @contacts == (old @contacts).with_item_at(controller, :idle)
 
   command = @contacts[controller].unanswered() else panic("an answer follows a command")
-  spec before = @tracked
   spec worst = if_nobody_answers(@grid, @tracked, @contacts)
   @tracked[command.switch] = state_at(position)
   @contacts[controller] = :idle
   if position != command.to { @stuck.add(command.switch) }
-  proof opening_joins_nothing(@grid, before, @tracked)
   proof opening_joins_nothing(@grid, worst, if_nobody_answers(@grid, @tracked, @contacts))
 }
 
@@ -282,9 +271,7 @@ pub fn Board.record_timeout(edit self, controller: ControllerId) {
     and @contacts == (old @contacts).with_item_at(controller, :silent(command))
 
   :awaited(command) = @contacts[controller] else panic("a timeout follows a command")
-  spec worst = if_nobody_answers(@grid, @tracked, @contacts)
   @contacts[controller] = :silent(command)
-  proof opening_joins_nothing(@grid, worst, if_nobody_answers(@grid, @tracked, @contacts))
 }
 
 // If the controller had answered everything, its switches stay where it reported them.
@@ -296,9 +283,7 @@ pub fn Board.record_exit(edit self, controller: ControllerId) {
     if (old @contacts)[controller] is :idle | :exited { :exited } else { :lost },
   )
 
-  spec worst = if_nobody_answers(@grid, @tracked, @contacts)
   @contacts[controller] = if @contacts[controller] is :idle | :exited { :exited } else { :lost }
-  proof opening_joins_nothing(@grid, worst, if_nobody_answers(@grid, @tracked, @contacts))
 }
 
 // The closed switches by which power leaves a source on its way to the fault.
@@ -332,12 +317,6 @@ pub fn find_joined_sources(grid: Network, states: [State]) -> (NodeId, NodeId)? 
 
   found = feed(grid, states)
   for source in 0..grid.source_count {
-    invariant every done in 0..source {
-      every other in 0..grid.source_count {
-        other == done or not are_joined(grid, states, other, done)
-      }
-    }
-
     if found.sources(source).first_where(other => other != source) is some(other) {
       return (source, other)
     }

@@ -56,7 +56,6 @@ pub fn feed(grid: Network, states: [State]) -> Feed {
   islands = find_islands(grid, states)
   var sources_by_island = List.filled(islands.size, List<NodeId>())
   for source in 0..grid.source_count {
-    invariant sources_by_island.size == islands.size
     invariant every island in 0..islands.size {
       every each: NodeId {
         sources_by_island[island].has(each) == (each < source and islands[each] == island)
@@ -104,7 +103,6 @@ fn find_islands(grid: Network, states: [State]) -> List<Size> {
   spec whole = sets
   var islands = List<Size>()
   for node in 0..grid.nodes.size {
-    invariant sets.has_same_roots(whole)
     invariant islands.size == node
     invariant every done in 0..node { islands[done] == whole.smallest_in_set(done) }
 
