@@ -128,7 +128,8 @@ fn run_controller(name: Str) -> u8 {
 }
 
 fn main() -> u8 {
-  match cli.read<Mode>("drill") catch e { return cli.report(e) } {
+  // Otherwise the last `--fault` would win, and the drill would send power into the others.
+  match cli.read<Mode>("drill", reject_repeats: true) catch e { return cli.report(e) } {
     :run(options) => {
       is_restored = run_drill(options) catch e {
         return io.report(2, "drill: {system.unquoted_line(e.message)}")

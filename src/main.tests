@@ -33,6 +33,22 @@ test "a fault has to be on a segment" with scenarios {
   })
 }
 
+test "a second fault is refused, and not dropped" with scenarios {
+  with_drill(() => {
+    faults = each("--fault n1 --fault n2", "--fault=n2 --strict --fault=n1")
+    expect run_command("run town.json {faults}") == refusal("--fault was given twice (see --help)")
+  })
+}
+
+test "only the options that give trouble can be repeated" with scenarios {
+  with_drill(() => {
+    expect run_command("run town.json --fault n1 --grace 1s --grace 2s")
+      == refusal("--grace was given twice (see --help)")
+    ended = run_command("run town.json --fault n1 --stuck east-tie --stuck west-tie")
+    expect ended.stdout.count("FAILED to close") == 2
+  })
+}
+
 // The lines that come after the plan, without their times.
 fn story(ended: CommandResult) -> List<Text> {
   lines = ended.stdout.lines()
