@@ -1,6 +1,6 @@
 // The control room's board: what's known about each switch while the fault is on the network.
 import ./feed { State, are_joined, feed, is_division, state_at }
-import ./network { ControllerId, Network, NodeId, Position, SwitchId }
+import ./network { ControllerId, Network, NodeId, Position, Switch, SwitchId }
 
 pub data Command { switch: SwitchId, to: Position }
 
@@ -92,9 +92,52 @@ pub JoinedSources is Shown {
   }
 }
 
+// The states that the network's file gives.
+pub spec fn file_states(grid: Network) -> [State] {
+  grid.switches.map(switch => state_at(switch.position))
+}
+
+// The node would be joined to the fault even with every breaker open.
+pub spec fn is_on_feeder(grid: Network, fault: Int, node: Int) -> Bool {
+  are_joined(grid, with_breakers_open(grid), fault, node)
+}
+
+// Protection opens each closed switch between a source and the fault's feeder.
+pub spec fn should_trip(grid: Network, fault: Int, switch: Switch) -> Bool {
+  switch.position is :closed
+    and ((grid.is_source(switch.from) and is_on_feeder(grid, fault, switch.to))
+      or (grid.is_source(switch.to) and is_on_feeder(grid, fault, switch.from)))
+}
+
 // The board just after the fault, when protection has cut it off from its source.
 pub fn Board.new(take grid: Network, fault: NodeId, is_strict: Bool = false) -> Board {
   proved require grid.source_count <= fault < grid.nodes.size
+  claim fails == not has_one_source_at_most(grid, file_states(grid))
+  claim if succeeds {
+    identical(result.grid, grid) and result.fault == fault and result.is_strict == is_strict
+  }
+
+  claim if succeeds {
+    result.stuck.is_empty() and every contact in result.contacts { contact is :idle }
+  }
+
+  // Each switch starts where the file has it, unless protection has opened it.
+  claim if succeeds {
+    every id, switch in grid.switches {
+      result.tripped.has(id) == should_trip(grid, fault, switch)
+        and result.tracked[id]
+          == if result.tripped.has(id) { :open } else { state_at(switch.position) }
+    }
+  }
+
+  // Nobody on another feeder loses power to the trip.
+  claim if succeeds {
+    every node in 0..grid.nodes.size {
+      if is_dead(grid, result.tracked, node) {
+        is_on_feeder(grid, fault, node) or is_dead(grid, file_states(grid), node)
+      }
+    }
+  }
 
   var tracked = grid.switches.map(switch => state_at(switch.position))
   if find_joined_sources(grid, tracked) is some((first, second)) {
@@ -103,10 +146,17 @@ pub fn Board.new(take grid: Network, fault: NodeId, is_strict: Bool = false) -> 
 
   spec loaded = tracked
   tripped = breakers_feeding(grid, fault)
-  for id in tripped { tracked[id] = :open }
+  for at, id in tripped {
+    invariant tracked.size == loaded.size
+    invariant every each in 0..loaded.size {
+      tracked[each] == if tripped[..at].has(each) { :open } else { loaded[each] }
+    }
+
+    tracked[id] = :open
+  }
 
   proof opening_joins_nothing(grid, loaded, tracked)
-  if not is_cut_off(grid, tracked, fault) { panic("the trip left the fault live") }
+  proof the_trip_cuts_off_just_the_feeder(grid, fault, tracked)
   contacts = List.filled(grid.controllers.size, Contact.idle)
   Board { grid, fault, is_strict, tripped, tracked, contacts }
 }
@@ -288,13 +338,19 @@ pub fn Board.record_exit(edit self, controller: ControllerId) {
 
 // The closed switches by which power leaves a source on its way to the fault.
 fn breakers_feeding(grid: Network, fault: NodeId) -> List<SwitchId> {
-  all_tripped = grid.switches.map(switch => {
-    if grid.is_breaker(switch) { State.open } else { state_at(switch.position) }
-  })
+  proved require grid.source_count <= fault < grid.nodes.size
+  claim every id: SwitchId {
+    result.has(id) == (id < grid.switches.size and should_trip(grid, fault, grid.switches[id]))
+  }
 
-  feeders = feed(grid, all_tripped)
+  proof no_source_is_on_a_feeder(grid, fault)
+  feeders = feed(grid, with_breakers_open(grid))
   var breakers = List<SwitchId>()
   for id, switch in grid.switches {
+    invariant every each: SwitchId {
+      breakers.has(each) == (each < id and should_trip(grid, fault, grid.switches[each]))
+    }
+
     leads_to_fault = feeders.joins(switch.from, fault) or feeders.joins(switch.to, fault)
     if grid.is_breaker(switch) and switch.position is :closed and leads_to_fault {
       breakers.push(id)
@@ -302,6 +358,22 @@ fn breakers_feeding(grid: Network, fault: NodeId) -> List<SwitchId> {
   }
 
   breakers
+}
+
+fn with_breakers_open(grid: Network) -> List<State> {
+  claim result.size == grid.switches.size
+  claim every id, switch in grid.switches {
+    result[id]
+      == if min(switch.from, switch.to) < grid.source_count {
+        :open
+      } else {
+        state_at(switch.position)
+      }
+  }
+
+  grid.switches.map(switch => {
+    if grid.is_breaker(switch) { State.open } else { state_at(switch.position) }
+  })
 }
 
 fn is_cut_off(grid: Network, states: [State], node: NodeId) -> Bool {
@@ -366,4 +438,63 @@ spec fn touches(grid: Network, states: [State], id: Int, node: Int) -> Bool {
 
   are_joined(grid, states, node, grid.switches[id].from)
     or are_joined(grid, states, node, grid.switches[id].to)
+}
+
+proof fn no_source_is_on_a_feeder(grid: Network, fault: Int) {
+  require grid.source_count <= fault
+  claim every source in 0..grid.source_count { not is_on_feeder(grid, fault, source) }
+
+  side = range_list(0, grid.nodes.size).map(node => node < grid.source_count)
+  prove is_division(grid, with_breakers_open(grid), side)
+}
+
+proof fn the_trip_cuts_off_just_the_feeder(grid: Network, fault: Int, after: [State]) {
+  require grid.source_count <= fault < grid.nodes.size, after.size == grid.switches.size
+  require has_one_source_at_most(grid, file_states(grid))
+  require every id, switch in grid.switches {
+    after[id] == if should_trip(grid, fault, switch) { :open } else { state_at(switch.position) }
+  }
+
+  claim is_dead(grid, after, fault)
+  claim every node in 0..grid.nodes.size {
+    if is_dead(grid, after, node) {
+      is_on_feeder(grid, fault, node) or is_dead(grid, file_states(grid), node)
+    }
+  }
+
+  before = file_states(grid)
+  nodes = range_list(0, grid.nodes.size)
+  no_source_is_on_a_feeder(grid, fault)
+  opening_joins_nothing(grid, before, with_breakers_open(grid))
+  opening_joins_nothing(grid, before, after)
+  prove is_division(grid, after, nodes.map(node => is_on_feeder(grid, fault, node)))
+  prove every source in 0..grid.source_count {
+    every node in 0..grid.nodes.size {
+      if are_joined(grid, before, source, node) {
+        are_joined(grid, after, source, node) or is_on_feeder(grid, fault, node)
+      }
+    }
+  } by {
+    feeds_fault = are_joined(grid, before, source, fault)
+    side = nodes.map(each => {
+      are_joined(grid, after, source, each) or (feeds_fault and is_on_feeder(grid, fault, each))
+    })
+
+    prove every id, switch in grid.switches {
+      before[id] is :open or side[switch.from] == side[switch.to]
+    } by {
+      if should_trip(grid, fault, switch) {
+        prove are_joined(grid, before, switch.from, switch.to)
+        prove are_joined(grid, before, fault, switch.from)
+          and are_joined(grid, before, fault, switch.to)
+        prove side[switch.from] == feeds_fault
+        prove side[switch.to] == feeds_fault
+      } else if before[id] is not :open {
+        prove are_joined(grid, after, switch.from, switch.to)
+        prove is_on_feeder(grid, fault, switch.from) == is_on_feeder(grid, fault, switch.to)
+      }
+    }
+
+    prove is_division(grid, before, side)
+  }
 }
