@@ -37,6 +37,11 @@ pub type Network {
     switch.from < @nodes.size and switch.to < @nodes.size and switch.controller < @controllers.size
   }
 
+  // A command names its switch, so a name has to mean just one.
+  claim every a, first in @switches {
+    every b, second in @switches { a == b or first.name != second.name }
+  }
+
 pub fn Network.is_source(self, node: Int) -> Bool { 0 <= node < @source_count }
 
 // A breaker is a switch at a source.
@@ -45,7 +50,7 @@ pub fn Network.is_breaker(self, switch: Switch) -> Bool {
 }
 
 pub fn Network.find_segment(self, name: Str) -> NodeId? {
-  claim if result is some(node) { @source_count <= node < @nodes.size }
+  claim if result is some(node) { @source_count <= node < @nodes.size and @nodes[node] == name }
 
   node = try @nodes.find_where(each => each == name)
   if @is_source(node) { none } else { node }
@@ -74,14 +79,48 @@ pub Mistake is Shown {
   }
 }
 
-pub fn parse(contents: [u8]) -> Network {
-  file = json.decode_strict<NetworkFile>(contents)
+pub fn parse(contents: [u8]) -> Network { connect(json.decode_strict<NetworkFile>(contents)) }
+
+// The switch has the name, ends, controller and position that the file gives it.
+spec fn is_as_entered(
+  switch: Switch,
+  entry: SwitchEntry,
+  nodes: [Name],
+  controllers: [Name],
+) -> Bool {
+  switch.name == entry.name
+    and switch.position == entry.position
+    and switch.from < nodes.size
+    and nodes[switch.from] == entry.from
+    and switch.to < nodes.size
+    and nodes[switch.to] == entry.to
+    and switch.controller < controllers.size
+    and controllers[switch.controller] == entry.controller
+}
+
+// Replaces each name that a switch refers to with a position in the network's lists.
+fn connect(file: NetworkFile) -> Network {
+  claim if succeeds {
+    result.nodes == file.sources + file.segments and result.source_count == file.sources.size
+  }
+
+  claim if succeeds {
+    result.switches.size == file.switches.size and every id, switch in result.switches {
+      is_as_entered(switch, file.switches[id], result.nodes, result.controllers)
+    }
+  }
+
   nodes = file.sources + file.segments
   node_ids = number_names(nodes)
   _ = number_names(file.switches.map(entry => entry.name))
 
   var switches = List<Switch>(), controllers = List<Name>()
-  for entry in file.switches {
+  for at, entry in file.switches {
+    invariant switches.size == at
+    invariant every id, switch in switches {
+      is_as_entered(switch, file.switches[id], nodes, controllers)
+    }
+
     from = node_ids.get(entry.from) else fail Mistake.unknown_end(entry.name, entry.from)
     to = node_ids.get(entry.to) else fail Mistake.unknown_end(entry.name, entry.to)
     if from == to { fail Mistake.same_ends(entry.name) }
@@ -97,11 +136,18 @@ pub fn parse(contents: [u8]) -> Network {
 // Maps each name to its position, and fails if one is repeated.
 fn number_names(names: [Name]) -> Map<Text, Size> {
   claim if succeeds {
-    every _, id in result { id < names.size }
+    every name, id in result { id < names.size and names[id] == name }
+  }
+
+  claim if succeeds {
+    every id, name in names { result.get(name) == id }
   }
 
   var ids = Map<Text, Size>()
   for id, name in names {
+    invariant every known, at in ids { at < id and names[at] == known }
+    invariant every done in 0..id { ids.get(names[done]) == done }
+
     if ids.has(name) { fail Mistake.repeated_name(name) }
     ids[name] = id
   }
