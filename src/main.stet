@@ -5,7 +5,8 @@ import system
 import ./board { Board }
 import ./controller
 import ./drill { Controllers, Timing }
-import ./network { Network, SwitchId }
+import ./feed { state_at }
+import ./network { Network, Position, SwitchId }
 import ./outcome
 import ./planner
 import ./processes { Processes }
@@ -52,6 +53,14 @@ Options is cli.Cli {
 type Refusal { message: Text }
 
 fn load(options: Options) -> Board {
+  claim if succeeds {
+    result.grid.nodes[result.fault] == options.fault and result.is_strict == options.strict
+  }
+
+  claim if succeeds {
+    every state in result.tracked { state is not :unknown }
+  }
+
   file = options.network
   contents = io.read(file.path()) catch e { fail Refusal { message: "{e}" } }
   grid = network.parse(contents) catch e { fail Refusal { message: "{file}: {e}" } }
@@ -82,13 +91,47 @@ fn troubles(grid: Network, options: Options) -> Map<SwitchId, Trouble> {
   by_switch
 }
 
+// Each switch is with its own controller and no other, and stands where the board has it.
+spec fn agrees_with(board: Board, setups: [Setup]) -> Bool {
+  setups.size == board.contacts.size and every id, switch in board.grid.switches {
+    setups[switch.controller].switches.any(owned => owned.name == switch.name)
+      and every controller, setup in setups {
+        every owned in setup.switches {
+          if owned.name == switch.name {
+            controller == switch.controller and state_at(owned.position) == board.tracked[id]
+          }
+        }
+      }
+  }
+}
+
 // What each controller is told when it starts.
 fn setups(board: Board, options: Options) -> List<Setup> {
+  proved require every state in board.tracked { state is not :unknown }
+  claim if succeeds { agrees_with(board, result) }
+
   by_switch = troubles(board.grid, options)
   lateness = options.timeout + options.timeout / 2
   var all = List.filled(board.contacts.size, Setup { switches: [], lateness })
   for id, switch in board.grid.switches {
-    position = if board.tripped.has(id) { :open } else { switch.position }
+    invariant all.size == board.contacts.size
+    invariant every done in 0..id {
+      all[board.grid.switches[done].controller].switches.any(
+        owned => owned.name == board.grid.switches[done].name
+      )
+    }
+
+    invariant every each, other in board.grid.switches {
+      every controller, setup in all {
+        every owned in setup.switches {
+          if owned.name == other.name {
+            controller == other.controller and state_at(owned.position) == board.tracked[each]
+          }
+        }
+      }
+    }
+
+    position: Position = if board.tracked[id] is :open { :open } else { :closed }
     owned = OwnedSwitch { name: switch.name, position, trouble: by_switch.get(id) }
     all[switch.controller].switches.push(owned)
   }
@@ -98,6 +141,15 @@ fn setups(board: Board, options: Options) -> List<Setup> {
 
 // Returns whether every healthy segment has power.
 fn run_drill(options: Options) -> Bool {
+  // The drill begins with the board that was loaded, and with controllers that agree with it.
+  claim before drill.run(first, _, _) {
+    last load returned loaded
+      and identical(loaded, first)
+      and last Processes.start(wiring, given) returned _
+      and identical(wiring, first.grid)
+      and agrees_with(first, given)
+  }
+
   var board = load(options)
   grid = board.grid
   controller_setups = setups(board, options)
