@@ -1,7 +1,7 @@
 // The control room's board: what's known about each switch while the fault is on the network.
 part proofs/board
 
-import ./feed { State, are_joined, feed, is_division, state_at }
+import ./feed { State, are_joined, feed, is_division, is_rising, state_at }
 import ./network { ControllerId, Network, NodeId, Position, Switch, SwitchId }
 
 pub data Command { switch: SwitchId, to: Position }
@@ -40,6 +40,14 @@ pub spec fn has_one_source_at_most(grid: Network, states: [State]) -> Bool {
 
 pub spec fn is_dead(grid: Network, states: [State], node: Int) -> Bool {
   every source in 0..grid.source_count { not are_joined(grid, states, source, node) }
+}
+
+pub spec fn is_fed_once_at_most(grid: Network, states: [State], node: Int) -> Bool {
+  every a in 0..grid.source_count {
+    every b in 0..grid.source_count {
+      if are_joined(grid, states, a, node) and are_joined(grid, states, b, node) { a == b }
+    }
+  }
 }
 
 pub type Board {
@@ -210,11 +218,53 @@ pub spec fn Board.is_isolated(self, node: Int) -> Bool {
   is_dead(@grid, @states(), node) and not are_joined(@grid, @states(), @fault, node)
 }
 
+// The switch is closed, and can't be carrying power.
+pub spec fn Board.may_open(self, id: Int) -> Bool {
+  0 <= id < @tracked.size
+    and @tracked[id] is :closed
+    and is_dead(@grid, @tracked, @grid.switches[id].from)
+}
+
+// The switch is open, one end is dead, the other has one source at most, and neither is joined to
+// the fault.
+pub spec fn Board.may_close(self, id: Int) -> Bool {
+  if not (0 <= id < @tracked.size) { return false }
+  switch = @grid.switches[id]
+  @states()[id] is :open
+    and (is_dead(@grid, @states(), switch.from) or is_dead(@grid, @states(), switch.to))
+    and not touches(@grid, @states(), id, @fault)
+    and is_fed_once_at_most(@grid, @states(), switch.from)
+    and is_fed_once_at_most(@grid, @states(), switch.to)
+}
+
+// Power that was sent through this switch could be cut off again, if another one opened late.
+pub spec fn Board.waits_on_an_open(self, id: Int) -> Bool {
+  0 <= id < @tracked.size and any contact in @contacts {
+    contact.unanswered() is some(command)
+      and command.to is :open
+      and touches(@grid, @tracked, id, @grid.switches[command.switch].from)
+  }
+}
+
+// When the interlock has to let a command through, and the only time that it may.
+pub spec fn Board.may_send(self, command: Command) -> Bool {
+  if command.switch >= @tracked.size { return false }
+  owner = @grid.switches[command.switch].controller
+  is_safe = match command.to {
+    :open => @may_open(command.switch)
+    :closed => @may_close(command.switch) and not @waits_on_an_open(command.switch)
+  }
+
+  worst = if_nobody_answers(@grid, @tracked, @contacts.with_item_at(owner, :awaited(command)))
+  @contacts[owner] is :idle and is_safe and (not @is_strict or has_one_source_at_most(@grid, worst))
+}
+
 // The interlock, which every command has to pass before it's sent. If it returns true, the board
 // takes the command as sent.
 pub fn Board.permit(edit self, command: Command) -> Bool {
   require command.switch < @tracked.size
   spec switch = (old @grid).switches[command.switch]
+  claim result == (old self).may_send(command)
   claim if result { (old @contacts)[switch.controller] is :idle }
   claim if result and command.to is :closed {
     (old self).is_isolated(switch.from) or (old self).is_isolated(switch.to)
@@ -227,6 +277,23 @@ pub fn Board.permit(edit self, command: Command) -> Bool {
     identical(self, old self)
   }
 
+  if not @would_permit(command) { return false }
+
+  owner = @owner(command.switch)
+  spec worst = if_nobody_answers(@grid, @tracked, @contacts.with_item_at(owner, :awaited(command)))
+  proof closing_joins_only_its_ends(@grid, @tracked, command.switch)
+  @tracked[command.switch] = :unknown
+  @contacts[owner] = :awaited(command)
+  proof opening_joins_nothing(@grid, worst, if_nobody_answers(@grid, @tracked, @contacts))
+  true
+}
+
+// What the interlock would say, with nothing taken as sent.
+pub fn Board.would_permit(self, command: Command) -> Bool {
+  require command.switch < @tracked.size
+  claim result == @may_send(command)
+  claim if result { @stays_safe_when_unknown(command.switch) }
+
   owner = @owner(command.switch)
   is_safe = match command.to {
     :open => @is_safe_to_open(command.switch)
@@ -234,36 +301,25 @@ pub fn Board.permit(edit self, command: Command) -> Bool {
   }
 
   if @contacts[owner] is not :idle or not is_safe { return false }
+  if not @is_strict { return true }
 
-  var tracked = @tracked, contacts = @contacts
-  tracked[command.switch] = :unknown
+  var contacts = @contacts
   contacts[owner] = :awaited(command)
-  if @is_strict
-      and find_joined_sources(@grid, if_nobody_answers(@grid, tracked, contacts)) is not none {
-    return false
-  }
-
-  proof closing_joins_only_its_ends(@grid, @tracked, command.switch)
-  @tracked = tracked
-  @contacts = contacts
-  true
+  find_joined_sources(@grid, if_nobody_answers(@grid, @tracked, contacts)) is none
 }
 
 fn Board.is_safe_to_open(self, id: SwitchId) -> Bool {
   require id < @tracked.size
-  claim if result {
-    @tracked[id] is :closed and is_dead(@grid, @tracked, @grid.switches[id].from)
-  }
-
+  claim result == @may_open(id)
   claim if result { @stays_safe_when_unknown(id) }
 
   @tracked[id] is :closed and is_cut_off(@grid, @tracked, @grid.switches[id].from)
 }
 
-// One end has to be dead, the other may have one source, and neither may be joined to the fault.
 fn Board.is_safe_to_close(self, id: SwitchId) -> Bool {
   require id < @tracked.size
   spec ends = @grid.switches[id]
+  claim result == @may_close(id)
   claim if result { @is_isolated(ends.from) or @is_isolated(ends.to) }
   claim if result { @stays_safe_when_unknown(id) }
 
@@ -272,20 +328,17 @@ fn Board.is_safe_to_close(self, id: SwitchId) -> Bool {
   found = feed(@grid, states)
   proof opening_joins_nothing(@grid, states, @tracked)
   proof closing_joins_only_its_ends(@grid, @tracked, id)
+  proof counting_sources(@grid, states, switch.from, found.sources(switch.from))
+  proof counting_sources(@grid, states, switch.to, found.sources(switch.to))
   states[id] is :open
     and found.sources(switch.from).size + found.sources(switch.to).size <= 1
     and not found.joins(@fault, switch.from)
     and not found.joins(@fault, switch.to)
 }
 
-// Power that was sent through such a switch would be cut off again if it opened late.
 fn Board.meets_unanswered_open(self, id: SwitchId) -> Bool {
   require id < @tracked.size
-  claim result or every contact in @contacts {
-    if contact.unanswered() is some(command) and command.to is :open {
-      not touches(@grid, @tracked, id, @grid.switches[command.switch].from)
-    }
-  }
+  claim result == @waits_on_an_open(id)
 
   switch = @grid.switches[id]
   found = feed(@grid, @tracked)
@@ -380,7 +433,7 @@ fn with_breakers_open(grid: Network) -> List<State> {
 
 fn is_cut_off(grid: Network, states: [State], node: NodeId) -> Bool {
   proved require node < grid.nodes.size
-  claim if result { is_dead(grid, states, node) }
+  claim result == is_dead(grid, states, node)
 
   feed(grid, states).is_dead(node)
 }
@@ -400,7 +453,7 @@ pub fn find_joined_sources(grid: Network, states: [State]) -> (NodeId, NodeId)? 
 }
 
 // The node is joined to an end of the switch.
-spec fn touches(grid: Network, states: [State], id: Int, node: Int) -> Bool {
+pub spec fn touches(grid: Network, states: [State], id: Int, node: Int) -> Bool {
   require 0 <= id < grid.switches.size
 
   are_joined(grid, states, node, grid.switches[id].from)

@@ -38,6 +38,11 @@ pub fn Feed.sources(self, node: NodeId) -> [NodeId] { @sources_by_island[@island
 
 pub fn Feed.is_dead(self, node: NodeId) -> Bool { @sources(node).is_empty() }
 
+// No node is listed twice.
+pub spec fn is_rising(nodes: [NodeId]) -> Bool {
+  every at in 1..nodes.size { nodes[at - 1] < nodes[at] }
+}
+
 // The feed function. A switch whose state is unknown counts as closed.
 pub fn feed(grid: Network, states: [State]) -> Feed {
   require states.size == grid.switches.size
@@ -53,6 +58,8 @@ pub fn feed(grid: Network, states: [State]) -> Feed {
     }
   }
 
+  claim every node in 0..grid.nodes.size { is_rising(result.sources(node)) }
+
   islands = find_islands(grid, states)
   var sources_by_island = List.filled(islands.size, List<NodeId>())
   for source in 0..grid.source_count {
@@ -61,6 +68,8 @@ pub fn feed(grid: Network, states: [State]) -> Feed {
         sources_by_island[island].has(each) == (each < source and islands[each] == island)
       }
     }
+
+    invariant every sources in sources_by_island { is_rising(sources) }
 
     sources_by_island[islands[source]].push(source)
   }

@@ -95,3 +95,16 @@ proof fn the_trip_cuts_off_just_the_feeder(grid: Network, fault: Int, after: [St
     prove is_division(grid, before, side)
   }
 }
+
+proof fn counting_sources(grid: Network, states: [State], node: Int, sources: [NodeId]) {
+  require is_rising(sources)
+  require every source: NodeId {
+    sources.has(source) == (grid.is_source(source) and are_joined(grid, states, source, node))
+  }
+
+  claim (sources.size == 0) == is_dead(grid, states, node)
+  claim (sources.size <= 1) == is_fed_once_at_most(grid, states, node)
+
+  if sources.size > 0 { prove sources.has(sources[0]) }
+  if sources.size > 1 { prove sources.has(sources[1]) and sources[0] < sources[1] }
+}
