@@ -1,7 +1,7 @@
 // The control room's board: what's known about each switch while the fault is on the network.
 part proofs/board
 
-import ./feed { State, are_joined, feed, is_division, is_rising, state_at }
+import ./feed { State, are_joined, feed, is_division, is_rising, known_closed, state_at }
 import ./network { ControllerId, Network, NodeId, Position, Switch, SwitchId }
 
 pub data Command { switch: SwitchId, to: Position }
@@ -93,6 +93,67 @@ pub type Board {
       is_dead(@grid, @tracked, @grid.switches[command.switch].from)
     }
   }
+
+  claim every method { @follows_from(old self) }
+
+// Switches that were last reported closed join the node to a source.
+pub spec fn Board.has_power(self, node: Int) -> Bool {
+  not is_dead(@grid, known_closed(@tracked), node)
+}
+
+// It's still the same drill, no segment has lost power, and no controller has come back from an
+// exit.
+pub spec fn Board.follows_from(self, earlier: Board) -> Bool {
+  identical(@grid, earlier.grid)
+    and @fault == earlier.fault
+    and @is_strict == earlier.is_strict
+    and @tripped == earlier.tripped
+    and (every node in 0..@grid.nodes.size {
+      if earlier.has_power(node) { @has_power(node) }
+    })
+    and every controller, contact in earlier.contacts {
+      if contact is :exited | :lost { @contacts[controller] == contact }
+    }
+}
+
+// The switches might really stand like this, for all that the board knows.
+pub spec fn Board.is_possible(self, real: [State]) -> Bool {
+  real.size == @tracked.size and every id, state in real {
+    state is not :unknown and (@tracked[id] is :unknown or @tracked[id] == state)
+  }
+}
+
+// However the switches really stand, no segment has two sources, and the fault has none.
+pub proof fn the_real_network_is_safe(board: Board, real: [State]) {
+  require board.is_possible(real)
+  claim has_one_source_at_most(board.grid, real) and is_dead(board.grid, real, board.fault)
+
+  opening_joins_nothing(board.grid, board.tracked, real)
+}
+
+// Whenever a controller carries out its command, every segment that really has power keeps it,
+// even power that the board isn't sure of.
+pub proof fn no_command_cuts_off_power(
+  board: Board,
+  real: [State],
+  controller: Int,
+  command: Command,
+) {
+  require board.is_possible(real), 0 <= controller < board.contacts.size
+  require board.contacts[controller].unanswered() == command
+
+  spec moved = real.with_item_at(command.switch, state_at(command.to))
+  claim board.is_possible(moved)
+  claim every node in 0..board.grid.nodes.size {
+    if is_dead(board.grid, moved, node) { is_dead(board.grid, real, node) }
+  }
+
+  match command.to {
+    :open =>
+      opening_a_dead_switch_cuts_nothing(board.grid, board.tracked, real, moved, command.switch)
+    :closed => opening_joins_nothing(board.grid, moved, real)
+  }
+}
 
 pub data JoinedSources { first: Text, second: Text }
 
@@ -281,10 +342,26 @@ pub fn Board.permit(edit self, command: Command) -> Bool {
 
   owner = @owner(command.switch)
   spec worst = if_nobody_answers(@grid, @tracked, @contacts.with_item_at(owner, :awaited(command)))
+  spec sure = known_closed(@tracked)
   proof closing_joins_only_its_ends(@grid, @tracked, command.switch)
   @tracked[command.switch] = :unknown
   @contacts[owner] = :awaited(command)
   proof opening_joins_nothing(@grid, worst, if_nobody_answers(@grid, @tracked, @contacts))
+  prove every node in 0..@grid.nodes.size {
+    if not is_dead(@grid, sure, node) { @has_power(node) }
+  } by {
+    match command.to {
+      :open => opening_a_dead_switch_cuts_nothing(
+        @grid,
+        old @tracked,
+        sure,
+        known_closed(@tracked),
+        command.switch,
+      )
+      :closed => opening_joins_nothing(@grid, known_closed(@tracked), sure)
+    }
+  }
+
   true
 }
 
@@ -366,6 +443,7 @@ pub fn Board.record_answer(edit self, controller: ControllerId, position: Positi
   @tracked[command.switch] = state_at(position)
   @contacts[controller] = :idle
   if position != command.to { @stuck.add(command.switch) }
+  proof opening_joins_nothing(@grid, known_closed(@tracked), known_closed(old @tracked))
   proof opening_joins_nothing(@grid, worst, if_nobody_answers(@grid, @tracked, @contacts))
 }
 

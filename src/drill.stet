@@ -32,9 +32,13 @@ pub type Event =
 
 // Runs until there's nothing left to send or to wait for, and passes on each event as it happens.
 pub fn run(edit board: Board, timing: Timing, record: fn(Event)) {
+  claim board.follows_from(old board)
+
   // When each controller's latest command times out.
   var deadlines = List.filled(board.contacts.size, Clock.monotonic())
   loop {
+    invariant board.follows_from(old board)
+
     wait = match send_next(edit board) {
       some(event) => {
         if event is :sent(command) {

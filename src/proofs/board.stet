@@ -108,3 +108,25 @@ proof fn counting_sources(grid: Network, states: [State], node: Int, sources: [N
   if sources.size > 0 { prove sources.has(sources[0]) }
   if sources.size > 1 { prove sources.has(sources[1]) and sources[0] < sources[1] }
 }
+
+// `after` differs from `before` only at a switch that's dead even in `wider`.
+proof fn opening_a_dead_switch_cuts_nothing(
+  grid: Network,
+  wider: [State],
+  before: [State],
+  after: [State],
+  id: Int,
+) {
+  require wider.size == grid.switches.size, 0 <= id < wider.size
+  require conducts_no_more(before, wider), after == before.with_item_at(id, :open)
+  require wider[id] is not :open, is_dead(grid, wider, grid.switches[id].from)
+  claim every node: Int {
+    if is_dead(grid, after, node) { is_dead(grid, before, node) }
+  }
+
+  opening_joins_nothing(grid, wider, after)
+  opening_joins_nothing(grid, after.with_item_at(id, :unknown), before)
+  closing_joins_only_its_ends(grid, after, id)
+  prove are_joined(grid, wider, grid.switches[id].from, grid.switches[id].to)
+  prove every source in 0..grid.source_count { not touches(grid, after, id, source) }
+}
