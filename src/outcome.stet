@@ -1,6 +1,6 @@
 // What each segment is left with when the drill ends.
-import ./board { Board, is_dead }
-import ./feed { feed, known_closed }
+import ./board { Board, is_dead, opening_joins_nothing }
+import ./feed { State, are_joined, feed, known_closed }
 
 pub type Supply =
   | fed
@@ -17,13 +17,21 @@ pub fn supplies(board: Board) -> List<Supply> {
   }
 
   claim every node, supply in result {
-    if supply is :dark(_) { is_dead(board.grid, board.tracked, node) }
+    (supply is :dark(_)) == is_dead(board.grid, board.tracked, node)
+  }
+
+  claim every node, supply in result { (supply is :dark(:faulted)) == (node == board.fault) }
+  claim every node, supply in result {
+    if supply is :dark(cause) and cause is not :faulted {
+      (cause is :not_isolated) == are_joined(board.grid, board.states(), board.fault, node)
+    }
   }
 
   states = board.states()
   sure = feed(board.grid, known_closed(states))
   tracked = feed(board.grid, board.tracked)
   possible = feed(board.grid, states)
+  proof opening_joins_nothing(board.grid, board.tracked, known_closed(states))
   List.filled_by(board.grid.nodes.size, node => {
     if not sure.is_dead(node) {
       Supply.fed
@@ -42,4 +50,25 @@ pub fn supplies(board: Board) -> List<Supply> {
 // Whether every segment but the faulted one is known to have power.
 pub fn is_restored(supplies: [Supply]) -> Bool {
   supplies.all(supply => supply is :fed | :dark(:faulted))
+}
+
+// However the switches really stand, a segment that's called fed has power, and one that's called
+// dark has none.
+pub proof fn the_list_is_true(board: Board, real: [State]) {
+  require board.is_possible(real)
+  claim every node, supply in supplies(board) {
+    if is_dead(board.grid, real, node) { supply is not :fed } else { supply is not :dark(_) }
+  }
+
+  opening_joins_nothing(board.grid, board.tracked, real)
+  opening_joins_nothing(board.grid, real, known_closed(board.states()))
+}
+
+// A drill counts as a success just when every healthy segment is known to have power.
+pub proof fn restored_means_all_but_the_fault(board: Board) {
+  claim if supplies(board) returns all {
+    is_restored(all) == every node, _ in all {
+      node == board.fault or not is_dead(board.grid, known_closed(board.states()), node)
+    }
+  }
 }

@@ -1,7 +1,7 @@
 import sim
 import ./drill { Controllers, Timing }
 import ./field { Conduct, FakeControllers, Field, Switchgear }
-import ./samples { SourceCount, Wire, carry_out, command, east, faulted, town }
+import ./samples { SourceCount, Wire, carry_out, command, east, faulted, north, town }
 
 test "each dark segment has its cause" {
   var board = faulted(town(), "n2")
@@ -19,6 +19,14 @@ test "power that depends on a silent controller is unconfirmed" {
   expect supplies(board)[4..9].all(supply => supply is :unconfirmed)
   board.record_answer(east, :closed)
   expect is_restored(supplies(board))
+}
+
+test "a segment that's surely dead is dark, even behind a silent controller" {
+  var board = faulted(town(), "n2")
+  expect board.permit(command("n1-n2", :open))
+  board.record_timeout(north)
+  expect supplies(board)[3..7]
+    == [:dark(:not_isolated), :dark(:faulted), :dark(:not_isolated), :dark(:not_isolated)]
 }
 
 // A switch of a generated network. Most begin closed, so that the fault has a feeder to black out.

@@ -53,3 +53,14 @@ test "the closing lists every segment that isn't known to be fed" {
       w2
     """
 }
+
+test "each segment that isn't known to be fed is named once, under its own heading" (
+  supplies: [Supply; 11],
+) {
+  (dark, in_doubt) = closing(town(), supplies).cut_text("\nMay be dark")
+  for node, name in town().nodes {
+    expect dark.count("\n  {name}: ") == if supplies[node] is :dark(_) { 1 } else { 0 }
+    expect (in_doubt else "").lines().count(line => line == "  {name}")
+      == if supplies[node] is :unconfirmed { 1 } else { 0 }
+  }
+}

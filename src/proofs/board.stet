@@ -2,13 +2,13 @@
 part of board
 
 // Every switch that's open in `wider` is open in `states` too.
-spec fn conducts_no_more(states: [State], wider: [State]) -> Bool {
+pub spec fn conducts_no_more(states: [State], wider: [State]) -> Bool {
   states.size == wider.size and every id in 0..wider.size {
     if wider[id] is :open { states[id] is :open }
   }
 }
 
-proof fn opening_joins_nothing(grid: Network, before: [State], after: [State]) {
+pub proof fn opening_joins_nothing(grid: Network, before: [State], after: [State]) {
   require conducts_no_more(after, before)
   claim every a: Int {
     every b: Int {
