@@ -37,6 +37,8 @@ Both answers are built, and the question is which should be the default.
 - Breakers are closed before ties, and otherwise switches are tried in the file's order.
 - No close is sent while any open is awaited. Once an open has timed out, it only holds up the
   closes that depend on it, or that would send power through it.
+- An open that `--strict` holds back is treated like one that's stuck: the drill opens the next
+  switches out, and restores what lies beyond them.
 - A controller has one command at a time, and gets no other while it's silent.
 - A switch that fails isn't tried again, and a controller that exits isn't restarted.
 - A segment that may already be fed, through an unknown switch, is left alone.

@@ -5,15 +5,28 @@
 // it makes it live for good, and one that fails isn't tried again.
 import ./board { Board, Command }
 import ./feed { State, feed, known_closed }
-import ./network { SwitchId }
+import ./network { ControllerId, SwitchId }
 
 // The commands that are worth sending now, best first. Sending one may rule out the others.
 pub fn proposals(board: Board) -> List<Command> {
   states = board.states()
-  opens = isolating_opens(board, states)
+  var barred = Set<ControllerId>(), held_back = List<Command>()
+  var opens = isolating_opens(board, states, barred)
+
+  // A strict drill may refuse a controller every command. With no answer on its way to change that,
+  // isolate the fault without it. Its opens stay on the list, so that the drill reports them.
+  is_waiting = board.contacts.any(contact => contact is :awaited(_))
+  while not is_waiting
+      and not opens.is_empty()
+      and not opens.any(open => board.would_permit(open)) {
+    for open in opens { barred.add(board.owner(open.switch)) }
+    held_back.extend(opens)
+    opens = isolating_opens(board, states, barred)
+  }
+
   is_opening = board.contacts.any(contact => contact is :awaited(Command { to: :open, .. }))
   wanted = if opens.is_empty() and not is_opening { restoring_closes(board, states) } else { opens }
-  wanted.filter(command => board.contacts[board.owner(command.switch)] is :idle)
+  (held_back + wanted).filter(command => board.contacts[board.owner(command.switch)] is :idle)
 }
 
 // The sequence that the drill follows if every command succeeds.
@@ -41,9 +54,11 @@ fn can_move(board: Board, id: SwitchId) -> Bool {
 
 // The fault's zone is all that can't be parted from it, so it grows past a switch that's stuck or
 // out of reach. These are the opens around its edge, apart from any that would cut off power.
-fn isolating_opens(board: Board, states: [State]) -> List<Command> {
-  all_opened =
-    List.filled_by(states.size, id => if can_move(board, id) { State.open } else { states[id] })
+fn isolating_opens(board: Board, states: [State], barred: Set<ControllerId>) -> List<Command> {
+  all_opened = List.filled_by(states.size, id => {
+    if can_move(board, id) and not barred.has(board.owner(id)) { State.open } else { states[id] }
+  })
+
   zones = feed(board.grid, all_opened)
   power = feed(board.grid, board.tracked)
 

@@ -55,3 +55,21 @@ test "a neighbour isolates what a silent controller can't, and keeps its own cus
   // With that tie unknown, n5 may be joined to the fault, so nothing more is hung on it.
   expect described(board) == if has_second_tie { "open s2" } else { "open s2, close s3" }
 }
+
+test "a strict drill works around an open that it has to hold back" {
+  // n0 - n3 - n4 - n5 - n6, then a tie to n7 - n1. The switch from n4 to n5 is c1's, and so is a
+  // tie between the live n7 and n2.
+  wires = [(0, 3, 0), (3, 4, 0), (4, 5, 1), (5, 6, 0), (6, 7, 2), (7, 1, 2), (7, 2, 1)].map(
+    ((from, to, owner)) => Wire { from, to, owner }
+  )
+  grid = samples.wired(3, wires, closed: [0, 1, 2, 3, 5])
+  expect described(faulted(grid, "n4")) == "open s1, open s2, close s0, close s4"
+
+  var board = faulted(grid, "n4", is_strict: true)
+  expect described(board) == "open s1, open s3, close s0, close s4"
+  while permit_first(edit board) is some(sent) {
+    board.record_answer(board.owner(sent.switch), sent.to)
+  }
+
+  expect proposals(board) == [Command { switch: 2, to: :open }]
+}
