@@ -63,7 +63,8 @@ pub type FakeControllers {
   conducts: List<Conduct>,  // For each switch. Those past the end are prompt.
   lags: List<u8> = [],      // For each command in turn.
   jobs: List<Job> = [],
-  exited: Set<ControllerId> = Set(),
+  pub readonly unanswered: Map<ControllerId, Command> = Map(),
+  pub readonly exited: Set<ControllerId> = Set(),
   unsent_news: List<News> = [],
 }
 
@@ -75,7 +76,8 @@ pub FakeControllers is Controllers {
   fn is_running(edit self, controller: ControllerId) -> Bool { not @exited.has(controller) }
 
   fn send(edit self, controller: ControllerId, command: Command) {
-    expect not @exited.has(controller)
+    expect not @exited.has(controller) and not @unanswered.has(controller)
+    @unanswered[controller] = command
     conduct = @conducts.get(command.switch) else :prompt
     lag = 10ms * Int((@lags.pop() else 1) % 10)
     due = Clock.monotonic() + lag + if conduct is :late | :late_and_stuck { 3s } else { 0s }
@@ -101,6 +103,10 @@ pub FakeControllers is Controllers {
 fn FakeControllers.finish(edit self, job: Job) -> List<News> {
   if job.conduct is :prompt | :late | :silent | :crash | :answer_and_exit {
     Field.move(job.command)
+  }
+
+  if job.conduct is :prompt | :stuck | :late | :late_and_stuck | :answer_and_exit {
+    _ = @unanswered.swap_remove(job.controller)
   }
 
   position: Position = if Field.is_closed(job.command.switch) { :closed } else { :open }

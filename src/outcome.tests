@@ -1,6 +1,7 @@
 import sim
 import ./drill { Controllers, Timing }
 import ./field { Conduct, FakeControllers, Field, Switchgear }
+import ./hindsight { Ending }
 import ./samples { SourceCount, Wire, carry_out, command, east, faulted, north, town }
 
 test "each dark segment has its cause" {
@@ -136,4 +137,41 @@ test "if every controller answers in the end, all that can have power gets it" (
   }
 
   expect supplies(board).map(supply => supply is :fed) == expected
+}
+
+fn expect_best_ending(take board: Board, conducts: [Conduct], lags: [u8] = []) {
+  (grid, fault, is_strict) = (board.grid, board.fault, board.is_strict)
+  var controllers = FakeControllers(conducts, lags)
+  with Field = Switchgear(board) {
+    with Controllers = edit controllers { run_safely(edit board) }
+    ending = Ending(grid, fault, is_strict, conducts, controllers)
+    expect supplies(board) == ending.supplies()
+    expect ending.missed() == []
+  }
+}
+
+test "whatever goes wrong, each segment is listed rightly, and none is left dark needlessly" (
+  source_count: SourceCount,
+  parts: [Part; 12],
+  lags: List<u8>,
+) {
+  board = generated(source_count, parts, is_strict: each(false, true))
+  expect_best_ending(board, parts.map(part => part.conduct), lags)
+}
+
+// In a generated tangle, there's seldom a way around a controller that has dropped out.
+test "the same holds in the town, for every fault and every trouble with one switch" {
+  set_time_limit(120s)
+  switches_each = each(1, 2, 3)
+  grid = samples.town_owned_by(List.filled_by(10, id => id / switches_each))
+  board = faulted(grid, grid.nodes[each(3..11)], is_strict: each(false, true))
+  for id, _ in grid.switches {
+    for conduct in Conduct.all {
+      expect_best_ending(board, List.filled_by(10, other => if other == id {
+        conduct
+      } else {
+        :prompt
+      }))
+    }
+  }
 }

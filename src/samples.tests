@@ -10,6 +10,19 @@ pub fn town() -> Network {
   network.parse(town_json) catch e { panic("{e}") }
 }
 
+// The town's wiring, with each switch given to a numbered controller.
+pub fn town_owned_by(owners: [Int]) -> Network {
+  grid = town()
+  var text = copy town_json
+  for id, switch in grid.switches {
+    before = "\"to\": \"{grid.nodes[switch.to]}\", \"controller\": "
+    text =
+      text.replace("{before}\"{grid.controllers[switch.controller]}\"", "{before}\"c{owners[id]}\"")
+  }
+
+  network.parse(text) catch e { panic("{e}") }
+}
+
 pub fn faulted(take grid: Network, segment: Str, is_strict: Bool = false) -> Board {
   fault = grid.find_segment(segment) else panic("no such segment")
   Board(grid, fault, is_strict) catch e { panic("{e}") }
