@@ -95,6 +95,7 @@ pub type Board {
   }
 
   claim every method { @follows_from(old self) }
+  claim every method except [record_answer] { identical(@stuck, old @stuck) }
 
 // Switches that were last reported closed join the node to a source.
 pub spec fn Board.has_power(self, node: Int) -> Bool {
@@ -233,6 +234,13 @@ pub fn Board.new(take grid: Network, fault: NodeId, is_strict: Bool = false) -> 
 }
 
 pub fn Board.owner(self, switch: SwitchId) -> ControllerId { @grid.switches[switch].controller }
+
+// Whether an answer is due from any controller.
+pub fn Board.is_waiting(self) -> Bool {
+  claim result == any contact in @contacts { contact is :awaited(_) }
+
+  @contacts.any(contact => contact is :awaited(_))
+}
 
 // The states that every close is decided by. All the switches of a controller that has left a
 // command unanswered past its time are unknown.
@@ -437,6 +445,9 @@ pub fn Board.record_answer(edit self, controller: ControllerId, position: Positi
   claim (old @contacts)[controller].unanswered() is some(command)
     and @tracked == (old @tracked).with_item_at(command.switch, state_at(position))
   claim @contacts == (old @contacts).with_item_at(controller, :idle)
+  claim (old @contacts)[controller].unanswered() is some(command) and every id: SwitchId {
+    @stuck.has(id) == ((old @stuck).has(id) or (id == command.switch and position != command.to))
+  }
 
   command = @contacts[controller].unanswered() else panic("an answer follows a command")
   spec worst = if_nobody_answers(@grid, @tracked, @contacts)

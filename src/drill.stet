@@ -34,6 +34,10 @@ pub type Event =
 pub fn run(edit board: Board, timing: Timing, record: fn(Event)) {
   claim board.follows_from(old board)
 
+  // It doesn't give up while an answer is due, or while a safe close would restore power.
+  claim Controllers.receive returned :canceled
+    or (not board.is_waiting() and planner.has_nothing_left_to_try(board))
+
   // When each controller's latest command times out.
   var deadlines = List.filled(board.contacts.size, Clock.monotonic())
   loop {
@@ -83,8 +87,13 @@ fn send_next(edit board: Board) -> Event? {
   }
 
   claim Controllers.send.calls.size <= 1
+  claim if result is none and not board.is_waiting() { planner.has_nothing_left_to_try(board) }
 
-  for command in planner.proposals(board) {
+  proposals = planner.proposals(board)
+  for at, command in proposals {
+    invariant identical(board, old board)
+    invariant every refused in proposals[..at] { not board.may_send(refused) }
+
     controller = board.owner(command.switch)
 
     // The news of an exit may still be on its way, so ask about the process itself.
@@ -104,9 +113,16 @@ fn send_next(edit board: Board) -> Event? {
 
 // Returns none if no answer is worth waiting for.
 fn time_to_next_deadline(board: Board, deadlines: [MonotonicTime], grace: Duration) -> Duration? {
+  proved require deadlines.size == board.contacts.size
+  claim if board.is_waiting() { result is not none }
+
   now = Clock.monotonic()
   var waits = List<Duration>()
   for controller, deadline in deadlines {
+    invariant every done in 0..controller {
+      if board.contacts[done] is :awaited(_) { waits.size > 0 }
+    }
+
     match board.contacts[controller] {
       :awaited(_) => waits.push(max(deadline - now, 0s))
       :silent(_) => if deadline + grace > now { waits.push(deadline + grace - now) }

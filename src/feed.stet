@@ -59,6 +59,10 @@ pub fn feed(grid: Network, states: [State]) -> Feed {
   }
 
   claim every node in 0..grid.nodes.size { is_rising(result.sources(node)) }
+  claim every node in 0..grid.nodes.size {
+    result.is_dead(node)
+      == every source in 0..grid.source_count { not are_joined(grid, states, source, node) }
+  }
 
   islands = find_islands(grid, states)
   var sources_by_island = List.filled(islands.size, List<NodeId>())
@@ -74,6 +78,7 @@ pub fn feed(grid: Network, states: [State]) -> Feed {
     sources_by_island[islands[source]].push(source)
   }
 
+  prove every sources in sources_by_island { sources.is_empty() or sources.has(sources[0]) }
   Feed { islands, sources_by_island }
 }
 

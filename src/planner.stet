@@ -3,22 +3,49 @@
 //
 // A drill ends because each switch moves at most twice. It's only opened while it's dead, closing
 // it makes it live for good, and one that fails isn't tried again.
-import ./board { Board, Command }
+import ./board { Board, Command, is_dead }
 import ./feed { State, feed, known_closed }
-import ./network { ControllerId, SwitchId }
+import ./network { ControllerId, Switch, SwitchId }
+
+// Closing the switch would take power from a node that surely has it to one that surely hasn't.
+pub spec fn would_restore(board: Board, switch: Switch) -> Bool {
+  sure = known_closed(board.states())
+  (not is_dead(board.grid, sure, switch.from) and is_dead(board.grid, board.states(), switch.to))
+    or (not is_dead(board.grid, sure, switch.to)
+      and is_dead(board.grid, board.states(), switch.from))
+}
+
+// The interlock would refuse every close that could restore power, unless that switch has failed.
+pub spec fn has_nothing_left_to_try(board: Board) -> Bool {
+  every id, switch in board.grid.switches {
+    board.stuck.has(id)
+      or not (would_restore(board, switch) and board.may_send(Command { switch: id, to: :closed }))
+  }
+}
+
+pub spec fn has_not_failed(board: Board, command: Command) -> Bool {
+  command.switch < board.tracked.size and not board.stuck.has(command.switch)
+}
 
 // The commands that are worth sending now, best first. Sending one may rule out the others.
 pub fn proposals(board: Board) -> List<Command> {
+  claim every command in result { has_not_failed(board, command) }
+  claim if not board.is_waiting() and every command in result { not board.may_send(command) } {
+    has_nothing_left_to_try(board)
+  }
+
   states = board.states()
   var barred = Set<ControllerId>(), held_back = List<Command>()
   var opens = isolating_opens(board, states, barred)
 
   // A strict drill may refuse a controller every command. With no answer on its way to change that,
   // isolate the fault without it. Its opens stay on the list, so that the drill reports them.
-  is_waiting = board.contacts.any(contact => contact is :awaited(_))
-  while not is_waiting
+  while not board.is_waiting()
       and not opens.is_empty()
       and not opens.any(open => board.would_permit(open)) {
+    invariant every command in held_back { has_not_failed(board, command) }
+    invariant every command in opens { has_not_failed(board, command) }
+
     for open in opens { barred.add(board.owner(open.switch)) }
     held_back.extend(opens)
     opens = isolating_opens(board, states, barred)
@@ -55,6 +82,9 @@ fn can_move(board: Board, id: SwitchId) -> Bool {
 // The fault's zone is all that can't be parted from it, so it grows past a switch that's stuck or
 // out of reach. These are the opens around its edge, apart from any that would cut off power.
 fn isolating_opens(board: Board, states: [State], barred: Set<ControllerId>) -> List<Command> {
+  proved require states.size == board.tracked.size
+  claim every command in result { has_not_failed(board, command) }
+
   all_opened = List.filled_by(states.size, id => {
     if can_move(board, id) and not barred.has(board.owner(id)) { State.open } else { states[id] }
   })
@@ -64,6 +94,8 @@ fn isolating_opens(board: Board, states: [State], barred: Set<ControllerId>) -> 
 
   var opens = List<Command>()
   for id, switch in board.grid.switches {
+    invariant every command in opens { has_not_failed(board, command) }
+
     is_on_edge = zones.joins(board.fault, switch.from) != zones.joins(board.fault, switch.to)
     if is_on_edge and states[id] is :closed and power.is_dead(switch.from) {
       opens.push(Command { switch: id, to: :open })
@@ -76,16 +108,37 @@ fn isolating_opens(board: Board, states: [State], barred: Set<ControllerId>) -> 
 // The closes that would take power from a live node to a dead and healthy one. Breakers come first,
 // so that a feeder takes back what it can before its neighbours are asked.
 fn restoring_closes(board: Board, states: [State]) -> List<Command> {
+  proved require states == board.states()
+  claim every command in result { has_not_failed(board, command) }
+  claim every id, switch in board.grid.switches {
+    close = Command { switch: id, to: :closed }
+    if not board.stuck.has(id) and would_restore(board, switch) and board.may_send(close) {
+      result.has(close)
+    }
+  }
+
   possible = feed(board.grid, states)
   sure = feed(board.grid, known_closed(states))
 
   var breakers = List<Command>(), ties = List<Command>()
   for id, switch in board.grid.switches {
+    invariant every command in breakers { has_not_failed(board, command) }
+    invariant every command in ties { has_not_failed(board, command) }
+    invariant every done in 0..id {
+      close = Command { switch: done, to: :closed }
+      if not board.stuck.has(done)
+          and would_restore(board, board.grid.switches[done])
+          and board.may_send(close) {
+        breakers.has(close) or ties.has(close)
+      }
+    }
+
     if states[id] is not :open or not can_move(board, id) { continue }
     is_useful = [(switch.from, switch.to), (switch.to, switch.from)].any(((live, dead)) => {
       not sure.is_dead(live) and possible.is_dead(dead) and not possible.joins(board.fault, dead)
     })
 
+    prove if would_restore(board, switch) and board.may_close(id) { is_useful }
     if not is_useful { continue }
     edit closes = if board.grid.is_breaker(switch) { breakers } else { ties }
     closes.push(Command { switch: id, to: :closed })
