@@ -24,6 +24,9 @@ pub type Contact =
   | lost  // It exited without answering.
 
 pub fn Contact.unanswered(self) -> Command? {
+  claim (result is none) == (self is :idle | :exited | :lost)
+  claim if result is some(command) { self == :awaited(command) or self == :silent(command) }
+
   match self {
     :awaited(command) | :silent(command) => command
     :idle | :exited | :lost => none

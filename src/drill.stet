@@ -1,5 +1,6 @@
 // Runs the drill. Each controller works on one command at a time, and they all work at once.
 import ./board { Board, Command, find_joined_sources }
+import ./feed { state_at }
 import ./network { ControllerId, NodeId, Position }
 import ./planner
 
@@ -37,6 +38,11 @@ pub fn run(edit board: Board, timing: Timing, record: fn(Event)) {
   // It doesn't give up while an answer is due, or while a safe close would restore power.
   claim Controllers.receive returned :canceled
     or (not board.is_waiting() and planner.has_nothing_left_to_try(board))
+
+  // The board is only given answers that have just come.
+  claim before Board.record_answer(_, controller, position) {
+    last Controllers.receive returned :ok(news) and news.has(:answered(controller, position))
+  }
 
   // When each controller's latest command times out.
   var deadlines = List.filled(board.contacts.size, Clock.monotonic())
@@ -87,6 +93,15 @@ fn send_next(edit board: Board) -> Event? {
   }
 
   claim Controllers.send.calls.size <= 1
+
+  // A command is on the board just when it has been sent.
+  claim if result is some(:sent(command)) {
+    Controllers.send(command: command) called
+      and board.contacts[board.owner(command.switch)] == :awaited(command)
+  } else {
+    Controllers.send never called and board.tracked == (old board).tracked
+  }
+
   claim if result is none and not board.is_waiting() { planner.has_nothing_left_to_try(board) }
 
   proposals = planner.proposals(board)
@@ -134,6 +149,14 @@ fn time_to_next_deadline(board: Board, deadlines: [MonotonicTime], grace: Durati
 }
 
 fn take_news(edit board: Board, news: News, record: fn(Event)) {
+  claim match news {
+    :answered(controller, position) => (old board).contacts[controller].unanswered()
+        is some(command)
+      and board.tracked[command.switch] == state_at(position)
+      and board.contacts[controller] is :idle
+    :exited(controller) => board.contacts[controller] is :exited | :lost
+  }
+
   match news {
     :answered(controller, position) => {
       contact = board.contacts[controller]

@@ -100,3 +100,30 @@ fn was_opened(switch: Str) -> Bool {
 
   false
 }
+
+test "a command is answered in time, or else times out on the dot" (
+  conducts: [Conduct; 10],
+  lags: List<u8>,
+) {
+  sim.set_max_delay(0ms)  // The fakes take no time of their own.
+  var board = faulted(town(), each("n2", "n3"))
+  grid = board.grid
+  var due = Map<ControllerId, MonotonicTime>()
+  with Field = Switchgear(board), Controllers = FakeControllers(conducts, lags) {
+    run(edit board, timing, event => {
+      now = Clock.monotonic()
+      match event {
+        :sent(sent) => due[grid.switches[sent.switch].controller] = now + timing.timeout
+        :timed_out(controller) => expect due.swap_remove(controller) == now
+        :done(sent) | :failed(sent) => _ = due.swap_remove(grid.switches[sent.switch].controller)
+        :lost(controller) => _ = due.swap_remove(controller)
+        :reported_again(controller) => expect not due.has(controller)
+        :exited(_) | :sources_in_doubt(_, _) | :held_back(_) => {}
+      }
+
+      expect due.all((_, deadline) => now <= deadline)
+    })
+  }
+
+  expect due.is_empty()
+}

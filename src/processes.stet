@@ -52,11 +52,21 @@ pub fn Processes.stop(edit self) { @children.stop_all() }
 
 pub Processes is Controllers {
   fn is_running(self, controller: ControllerId) -> Bool {
+    claim if result { last Exec.has_ended returned false }
+
     child = @children.child(controller) else return false
     not @links[controller].is_dismissed and not Exec.has_ended(child)
   }
 
   fn send(edit self, controller: ControllerId, command: Command) {
+    claim before Children<ControllerId>.send(_, receiver, bytes) {
+      receiver == controller
+        and last protocol.line<Request>(request) returned line
+        and bytes == line.bytes
+        and request.switch == (old @grid).switches[command.switch].name
+        and request.to == command.to
+    }
+
     switch = @grid.switches[command.switch].name
     @links[controller].awaited_switch = switch
 
