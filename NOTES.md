@@ -34,7 +34,10 @@ Both answers are built, and the question is which should be the default.
   again, and a controller that exits with nothing to answer leaves its switches as it reported them.
 - Every segment but the faulted one counts as healthy, and is picked up even if it was already dead
   in the file. Sources have no limit on their load.
-- Breakers are closed before ties, and otherwise switches are tried in the file's order.
+- Breakers are closed before ties, and otherwise switches are tried in the file's order. A close
+  whose controller is busy keeps its turn for the segments that it would feed.
+- The printed plan takes one command at a time. Controllers work at once, so even with no trouble the
+  drill may reach a segment by another tie.
 - No close is sent while any open is awaited. Once an open has timed out, it only holds up the
   closes that depend on it, or that would send power through it.
 - An open that `--strict` holds back is treated like one that's stuck: the drill opens the next

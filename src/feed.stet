@@ -31,6 +31,8 @@ pub spec fn are_joined(grid: Network, states: [State], a: Int, b: Int) -> Bool {
 pub type Feed { islands: List<Size>, sources_by_island: List<List<NodeId>> }
   claim every island in @islands { island < @sources_by_island.size }
 
+pub fn Feed.island(self, node: NodeId) -> Size { @islands[node] }
+
 pub fn Feed.joins(self, a: NodeId, b: NodeId) -> Bool { @islands[a] == @islands[b] }
 
 // The sources that may feed a node, in the network's order.

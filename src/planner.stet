@@ -4,7 +4,7 @@
 // A drill ends because each switch moves at most twice. It's only opened while it's dead, closing
 // it makes it live for good, and one that fails isn't tried again.
 import ./board { Board, Command, is_dead }
-import ./feed { State, feed, known_closed }
+import ./feed { Feed, State, feed, known_closed }
 import ./network { ControllerId, Switch, SwitchId }
 
 // Closing the switch would take power from a node that surely has it to one that surely hasn't.
@@ -56,7 +56,7 @@ pub fn proposals(board: Board) -> List<Command> {
   (held_back + wanted).filter(command => board.contacts[board.owner(command.switch)] is :idle)
 }
 
-// The sequence that the drill follows if every command succeeds.
+// The sequence that the drill would follow if every command succeeded before the next was sent.
 pub fn plan(take board: Board) -> List<Command> {
   var sequence = List<Command>()
   while permit_first(edit board) is some(command) {
@@ -110,7 +110,7 @@ fn isolating_opens(board: Board, states: [State], barred: Set<ControllerId>) -> 
 fn restoring_closes(board: Board, states: [State]) -> List<Command> {
   proved require states == board.states()
   claim every command in result { has_not_failed(board, command) }
-  claim every id, switch in board.grid.switches {
+  claim board.is_waiting() or every id, switch in board.grid.switches {
     close = Command { switch: id, to: :closed }
     if not board.stuck.has(id) and would_restore(board, switch) and board.may_send(close) {
       result.has(close)
@@ -144,5 +144,25 @@ fn restoring_closes(board: Board, states: [State]) -> List<Command> {
     closes.push(Command { switch: id, to: :closed })
   }
 
-  breakers + ties
+  without_overtaking(board, possible, breakers + ties)
+}
+
+// A close that's only waiting for its controller to be free keeps its turn, so this leaves out any
+// later one for the same dead segments.
+fn without_overtaking(board: Board, possible: Feed, closes: [Command]) -> List<Command> {
+  claim every close in result { closes.has(close) }
+  claim board.is_waiting() or result == closes
+
+  var kept = List<Command>(), spoken_for = Set<Size>()
+  for at, close in closes {
+    invariant every each in kept { closes.has(each) }
+    invariant board.is_waiting() or (kept == closes[..at] and spoken_for.is_empty())
+
+    switch = board.grid.switches[close.switch]
+    island = possible.island(if possible.is_dead(switch.from) { switch.from } else { switch.to })
+    if not spoken_for.has(island) { kept.push(close) }
+    if board.contacts[switch.controller] is :awaited(_) { spoken_for.add(island) }
+  }
+
+  kept
 }

@@ -73,3 +73,24 @@ test "a strict drill works around an open that it has to hold back" {
 
   expect proposals(board) == [Command { switch: 2, to: :open }]
 }
+
+test "a tie doesn't overtake a breaker whose controller is busy" {
+  // A ring n0 - n2 - n3 - n4 - n0, all of it c0's, and c1's tie from n4 to n5 - n1.
+  wires = [(0, 2, 0), (2, 3, 0), (3, 4, 0), (4, 0, 0), (4, 5, 1), (5, 1, 1)].map(
+    ((from, to, owner)) => Wire { from, to, owner }
+  )
+  var board = faulted(samples.wired(2, wires, closed: [0, 1, 2, 3, 5]), "n3")
+  expect described(board) == "open s1, open s2, close s0, close s3"
+  for switch in [1, 2] {
+    expect board.permit(Command { switch, to: :open })
+    board.record_answer(0, :open)
+  }
+
+  expect board.permit(Command { switch: 0, to: :closed })
+  expect proposals(board).is_empty()
+
+  // It does stand in once the breaker is out of reach.
+  board.record_answer(0, :closed)
+  board.record_exit(0)
+  expect proposals(board) == [Command { switch: 4, to: :closed }]
+}
