@@ -26,6 +26,18 @@ test "a network that can't be loaded is refused" with scenarios {
   })
 }
 
+test "a wiring mistake is named" with scenarios {
+  (before, after, message) = each(
+    (`"n2-n3"`, `"n1-n2"`, "the name n1-n2 is used twice"),
+    (`"to": "n2"`, `"to": "n9"`, "switch n1-n2 leads to n9, which isn't a source or a segment"),
+    (`"to": "n2"`, `"to": "n1"`, "switch n1-n2 has the same thing at both ends"),
+  )
+  with_drill(() => {
+    scenarios.write_file("wrong.json", samples.town_json.replace(before, after))
+    expect run_command("run wrong.json --fault n2") == refusal("wrong.json: {message}")
+  })
+}
+
 test "a fault has to be on a segment" with scenarios {
   with_drill(() => {
     expect run_command("run town.json --fault north")
@@ -169,6 +181,16 @@ test "a stuck switch costs one more segment" with scenarios {
     expect story(ended).has("North FAILED to open n2-n3")
     expect story(ended).last_items(3)
       == ["Left dark", "n2: faulted", "n3: not known to be isolated from the fault"]
+  })
+}
+
+test "a breaker that's stuck stays where the trip left it" with scenarios {
+  with_drill(() => {
+    ended = run_command("run town.json --fault n2 --stuck north-breaker")
+    expect ended.exit_code == 1
+    expect story(ended).has("North FAILED to close north-breaker")
+    expect story(ended).last_items(3)
+      == ["Left dark", "n1: no source could safely be switched to it", "n2: faulted"]
   })
 }
 
