@@ -132,6 +132,7 @@ pub proof fn the_real_network_is_safe(board: Board, real: [State]) {
   require board.is_possible(real)
   claim has_one_source_at_most(board.grid, real) and is_dead(board.grid, real, board.fault)
 
+  // The board counts each unknown switch as closed, so the real switches can only join less.
   opening_joins_nothing(board.grid, board.tracked, real)
 }
 
@@ -222,7 +223,6 @@ pub fn Board.new(take grid: Network, fault: NodeId, is_strict: Bool = false) -> 
   spec loaded = tracked
   tripped = breakers_feeding(grid, fault)
   for at, id in tripped {
-    invariant tracked.size == loaded.size
     invariant every each in 0..loaded.size {
       tracked[each] == if tripped[..at].has(each) { :open } else { loaded[each] }
     }
@@ -230,7 +230,6 @@ pub fn Board.new(take grid: Network, fault: NodeId, is_strict: Bool = false) -> 
     tracked[id] = :open
   }
 
-  proof opening_joins_nothing(grid, loaded, tracked)
   proof the_trip_cuts_off_just_the_feeder(grid, fault, tracked)
   contacts = List.filled(grid.controllers.size, Contact.idle)
   Board { grid, fault, is_strict, tripped, tracked, contacts }
@@ -494,10 +493,6 @@ fn breakers_feeding(grid: Network, fault: NodeId) -> List<SwitchId> {
   feeders = feed(grid, with_breakers_open(grid))
   var breakers = List<SwitchId>()
   for id, switch in grid.switches {
-    invariant every each: SwitchId {
-      breakers.has(each) == (each < id and should_trip(grid, fault, grid.switches[each]))
-    }
-
     leads_to_fault = feeders.joins(switch.from, fault) or feeders.joins(switch.to, fault)
     if grid.is_breaker(switch) and switch.position is :closed and leads_to_fault {
       breakers.push(id)

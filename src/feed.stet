@@ -75,12 +75,9 @@ pub fn feed(grid: Network, states: [State]) -> Feed {
       }
     }
 
-    invariant every sources in sources_by_island { is_rising(sources) }
-
     sources_by_island[islands[source]].push(source)
   }
 
-  prove every sources in sources_by_island { sources.is_empty() or sources.has(sources[0]) }
   Feed { islands, sources_by_island }
 }
 
@@ -119,7 +116,6 @@ fn find_islands(grid: Network, states: [State]) -> List<Size> {
   spec whole = sets
   var islands = List<Size>()
   for node in 0..grid.nodes.size {
-    invariant islands.size == node
     invariant every done in 0..node { islands[done] == whole.smallest_in_set(done) }
 
     islands.push(sets.find(node))

@@ -114,7 +114,6 @@ fn setups(board: Board, options: Options) -> List<Setup> {
   lateness = options.timeout + options.timeout / 2
   var all = List.filled(board.contacts.size, Setup { switches: [], lateness })
   for id, switch in board.grid.switches {
-    invariant all.size == board.contacts.size
     invariant every done in 0..id {
       all[board.grid.switches[done].controller].switches.any(
         owned => owned.name == board.grid.switches[done].name

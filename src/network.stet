@@ -117,9 +117,6 @@ fn connect(file: NetworkFile) -> Network {
   var switches = List<Switch>(), controllers = List<Name>()
   for at, entry in file.switches {
     invariant switches.size == at
-    invariant every id, switch in switches {
-      is_as_entered(switch, file.switches[id], nodes, controllers)
-    }
 
     from = node_ids.get(entry.from) else fail Mistake.unknown_end(entry.name, entry.from)
     to = node_ids.get(entry.to) else fail Mistake.unknown_end(entry.name, entry.to)
@@ -145,9 +142,6 @@ fn number_names(names: [Name]) -> Map<Text, Size> {
 
   var ids = Map<Text, Size>()
   for id, name in names {
-    invariant every known, at in ids { at < id and names[at] == known }
-    invariant every done in 0..id { ids.get(names[done]) == done }
-
     if ids.has(name) { fail Mistake.repeated_name(name) }
     ids[name] = id
   }

@@ -155,7 +155,6 @@ fn without_overtaking(board: Board, possible: Feed, closes: [Command]) -> List<C
 
   var kept = List<Command>(), spoken_for = Set<Size>()
   for at, close in closes {
-    invariant every each in kept { closes.has(each) }
     invariant board.is_waiting() or (kept == closes[..at] and spoken_for.is_empty())
 
     switch = board.grid.switches[close.switch]

@@ -87,7 +87,6 @@ proof fn the_trip_cuts_off_just_the_feeder(grid: Network, fault: Int, after: [St
         prove side[switch.from] == feeds_fault
         prove side[switch.to] == feeds_fault
       } else if before[id] is not :open {
-        prove are_joined(grid, after, switch.from, switch.to)
         prove is_on_feeder(grid, fault, switch.from) == is_on_feeder(grid, fault, switch.to)
       }
     }
@@ -104,9 +103,6 @@ proof fn counting_sources(grid: Network, states: [State], node: Int, sources: [N
 
   claim (sources.size == 0) == is_dead(grid, states, node)
   claim (sources.size <= 1) == is_fed_once_at_most(grid, states, node)
-
-  if sources.size > 0 { prove sources.has(sources[0]) }
-  if sources.size > 1 { prove sources.has(sources[1]) and sources[0] < sources[1] }
 }
 
 // `after` differs from `before` only at a switch that's dead even in `wider`.
@@ -124,9 +120,5 @@ proof fn opening_a_dead_switch_cuts_nothing(
     if is_dead(grid, after, node) { is_dead(grid, before, node) }
   }
 
-  opening_joins_nothing(grid, wider, after)
-  opening_joins_nothing(grid, after.with_item_at(id, :unknown), before)
   closing_joins_only_its_ends(grid, after, id)
-  prove are_joined(grid, wider, grid.switches[id].from, grid.switches[id].to)
-  prove every source in 0..grid.source_count { not touches(grid, after, id, source) }
 }
