@@ -44,7 +44,8 @@ Both answers are built, and the question is which should be the default.
   switches out, and restores what lies beyond them.
 - A controller has one command at a time, and gets no other while it's silent.
 - A switch that fails isn't tried again, and a controller that exits isn't restarted.
-- A segment that may already be fed, through an unknown switch, is left alone.
+- A segment that may already be fed, through an unknown switch, is left alone. No switch is opened to
+  part it from that one.
 - A controller whose answer fits no command is stopped, and counts as having exited.
 - Loops are allowed within one source's feeders. A file whose closed switches join two sources is
   refused.
