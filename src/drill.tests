@@ -1,4 +1,5 @@
 import sim
+import tasks
 import ./field { Conduct, FakeControllers, Field, Switchgear }
 import ./samples { command, east, faulted, north, town }
 
@@ -126,4 +127,18 @@ test "a command is answered in time, or else times out on the dot" (
   }
 
   expect due.is_empty()
+}
+
+test "a late answer is heard, though printing the timeout outlasts the grace" {
+  var board = faulted(town(), "n1")
+  var events = List<Event>()
+  with Field = Switchgear(board), Controllers = FakeControllers([:prompt, :late]) {
+    run(edit board, timing, event => {
+      if event is :timed_out(_) { _ = tasks.sleep(8s) }
+      events.push(event)
+    })
+  }
+
+  expect events.has(:reported_again(north))
+  expect events.last() == :done(command("east-tie", :closed))
 }
