@@ -142,3 +142,35 @@ test "a late answer is heard, though printing the timeout outlasts the grace" {
   expect events.has(:reported_again(north))
   expect events.last() == :done(command("east-tie", :closed))
 }
+
+// In seconds, and up to more than a timeout and its grace together.
+type Pause = Int where 0 <= it <= 10
+
+test "however long the drill is held up, no answer is overlooked" (
+  conducts: [Conduct; 10],
+  lags: List<u8>,
+  pauses: [Pause; 16],
+) {
+  var board = faulted(town(), each("n2", "n3"))
+  grid = board.grid
+  var controllers = FakeControllers(conducts, lags), event_count = 0
+  var asked = Map<ControllerId, Conduct>()
+  with Field = Switchgear(board), Controllers = edit controllers {
+    run(edit board, timing, event => {
+      match event {
+        :sent(sent) => asked[grid.switches[sent.switch].controller] = conducts[sent.switch]
+        :timed_out(controller) => expect asked.get(controller)
+          is some(:late | :late_and_stuck | :silent | :silent_and_stuck)
+        else => {}
+      }
+
+      _ = tasks.sleep(1s * pauses[event_count % pauses.size])
+      event_count += 1
+    })
+  }
+
+  // A late controller answers within its grace, so it's never left owing an answer.
+  for _, owed in controllers.unanswered {
+    expect conducts[owed.switch] is :silent | :silent_and_stuck | :crash | :crash_and_stuck
+  }
+}
