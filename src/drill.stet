@@ -46,6 +46,10 @@ pub fn run(edit board: Board, timing: Timing, record: fn(Event)) {
 
   // When each controller's latest command times out.
   var deadlines = List.filled(board.contacts.size, Clock.monotonic())
+
+  // When the drill last listened. Silence is judged by this and not by the clock, since answers may
+  // have come while the drill was printing or planning.
+  var heard_at = Clock.monotonic()
   loop {
     invariant board.follows_from(old board)
 
@@ -58,19 +62,19 @@ pub fn run(edit board: Board, timing: Timing, record: fn(Event)) {
         record(event)
         0s
       }
-      none => time_to_next_deadline(board, deadlines, timing.grace) else break
+      none => time_to_next_deadline(board, deadlines, timing.grace, heard_at) else break
     }
 
-    // News is taken first, so an answer that has already come is never counted as a timeout.
-    match Controllers.receive(wait) {
+    received = Controllers.receive(wait)
+    heard_at = Clock.monotonic()
+    match received {
       :ok(news) => for item in news { take_news(edit board, item, record) }
       :timed_out | :malformed => {}  // To the drill, that's the same as silence.
       :canceled => return
     }
 
-    now = Clock.monotonic()
     for controller, deadline in deadlines {
-      if board.contacts[controller] is :awaited(_) and deadline <= now {
+      if board.contacts[controller] is :awaited(_) and deadline <= heard_at {
         board.record_timeout(controller)
         record(:timed_out(controller))
         warn_of_doubt(board, record)
@@ -127,7 +131,12 @@ fn send_next(edit board: Board) -> Event? {
 }
 
 // Returns none if no answer is worth waiting for.
-fn time_to_next_deadline(board: Board, deadlines: [MonotonicTime], grace: Duration) -> Duration? {
+fn time_to_next_deadline(
+  board: Board,
+  deadlines: [MonotonicTime],
+  grace: Duration,
+  heard_at: MonotonicTime,
+) -> Duration? {
   proved require deadlines.size == board.contacts.size
   claim if board.is_waiting() { result is not none }
 
@@ -140,7 +149,7 @@ fn time_to_next_deadline(board: Board, deadlines: [MonotonicTime], grace: Durati
 
     match board.contacts[controller] {
       :awaited(_) => waits.push(max(deadline - now, 0s))
-      :silent(_) => if deadline + grace > now { waits.push(deadline + grace - now) }
+      :silent(_) => if deadline + grace > heard_at { waits.push(max(deadline + grace - now, 0s)) }
       :idle | :exited | :lost => {}
     }
   }
