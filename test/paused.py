@@ -1,0 +1,68 @@
+#!/usr/bin/env python3
+"""Runs drills whose reader stops for a while, as `less` does. No controller is to blame for that."""
+import fcntl
+import json
+import os
+import subprocess
+import time
+
+TIMEOUT, PAUSE = 3, 6  # In seconds.
+PIPE_SIZE = os.sysconf("SC_PAGESIZE")
+
+EXPECTED = """\
+Fault on a1. Protection tripped a-breaker.
+
+Plan
+  A: open to-a2
+  B: close tie
+
+Timeline
+   0.000s  A is told to open to-a2
+   0.000s  A acknowledges: open to-a2
+   0.000s  B is told to close tie
+   0.000s  B acknowledges: close tie
+
+Left dark
+  a1: faulted
+"""
+
+
+def switch(name, start, end, controller, position="closed"):
+    return {"name": name, "from": start, "to": end, "controller": controller, "position": position}
+
+
+def write_network(length):
+    """Two feeders of that many segments, with a tie between their ends."""
+    segments, switches = [], [switch("tie", f"b{length}", f"a{length}", "B", "open")]
+    for source in "ab":
+        line = [f"{source}{at + 1}" for at in range(length)]
+        segments += line
+        switches.append(switch(f"{source}-breaker", source, line[0], source.upper()))
+        switches += [switch(f"to-{end}", start, end, source.upper()) for start, end in zip(line, line[1:])]
+
+    with open(f"{length}.json", "w") as file:
+        json.dump({"sources": ["a", "b"], "segments": segments, "switches": switches}, file)
+
+
+def without_times(output):
+    return [line.split("s  ")[-1] for line in output.splitlines()]
+
+
+def check(length, room):
+    """Runs a drill whose output sticks after `room` bytes."""
+    reader, writer = os.pipe()
+    fcntl.fcntl(writer, fcntl.F_SETPIPE_SZ, PIPE_SIZE)
+    os.write(writer, b"#" * (PIPE_SIZE - room))
+    options = ["--fault", "a1", "--timeout", f"{TIMEOUT}s", "--grace", "0s"]
+    drill = subprocess.Popen([os.environ["PROGRAM"], "run", f"{length}.json", *options], stdout=writer)
+    os.close(writer)
+
+    time.sleep(PAUSE)
+    with open(reader) as pipe:
+        output = pipe.read().lstrip("#")
+
+    assert (drill.wait(), without_times(output)) == (0, without_times(EXPECTED)), (length, room, output)
+
+
+write_network(2)
+check(2, EXPECTED.index("A is told"))
