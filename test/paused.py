@@ -5,6 +5,7 @@ import json
 import os
 import subprocess
 import time
+from concurrent.futures import ThreadPoolExecutor
 
 TIMEOUT, PAUSE = 3, 6  # In seconds.
 PIPE_SIZE = os.sysconf("SC_PAGESIZE")
@@ -64,5 +65,12 @@ def check(length, room):
     assert (drill.wait(), without_times(output)) == (0, without_times(EXPECTED)), (length, room, output)
 
 
-write_network(2)
-check(2, EXPECTED.index("A is told"))
+# On the longer feeders, a controller's list of switches is far more than a pipe can hold.
+lengths = [2, 10_000]
+for length in lengths:
+    write_network(length)
+
+line_ends = [at for at, char in enumerate(EXPECTED) if char == "\n"]
+cases = [(length, room) for length in lengths for room in line_ends]
+with ThreadPoolExecutor(len(cases)) as pool:
+    list(pool.map(lambda case: check(*case), cases))
