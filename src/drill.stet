@@ -9,6 +9,8 @@ pub type News = answered(ControllerId, Position) | exited(ControllerId)
 
 pub port Controllers {
   is_running(controller: ControllerId) -> Bool
+
+  // The command may not leave until the next `receive`.
   send(controller: ControllerId, command: Command)
 
   // Returns all the news so far, and waits at most `wait` for there to be some.
@@ -53,20 +55,20 @@ pub fn run(edit board: Board, timing: Timing, record: fn(Event)) {
   loop {
     invariant board.follows_from(old board)
 
-    wait = match send_next(edit board) {
-      some(event) => {
-        if event is :sent(command) {
-          deadlines[board.owner(command.switch)] = Clock.monotonic() + timing.timeout
-        }
+    step = send_next(edit board)
+    if step is some(:sent(command)) {
+      deadlines[board.owner(command.switch)] = Clock.monotonic() + timing.timeout
+    }
 
-        record(event)
-        0s
-      }
+    wait = match step {
+      some(_) => 0s
       none => time_to_next_deadline(board, deadlines, timing.grace, heard_at) else break
     }
 
+    // Recording can block, so it waits until the command has left.
     received = Controllers.receive(wait)
     heard_at = Clock.monotonic()
+    if step is some(event) { record(event) }
     match received {
       :ok(news) => for item in news { take_news(edit board, item, record) }
       :timed_out | :malformed => {}  // To the drill, that's the same as silence.

@@ -138,6 +138,13 @@ fn setups(board: Board, options: Options) -> List<Setup> {
   all
 }
 
+// A buffered line would be written in the drill's next wait, where a slow reader could hold up a
+// command that's on its way out.
+fn print_now(text: Str) {
+  Console.print(text)
+  _ = Stdout.flush()  // Lost output is reported when the program ends.
+}
+
 // Returns whether every healthy segment has power.
 fn run_drill(options: Options) -> Bool {
   // The drill begins with the board that was loaded, and with controllers that agree with it.
@@ -156,11 +163,11 @@ fn run_drill(options: Options) -> Bool {
     fail Refusal { message: "can't start the controller {e.controller}: {e.reason}" }
   }
 
-  Console.print(report.opening(board, planner.plan(board)))
+  print_now(report.opening(board, planner.plan(board)))
   start = Clock.monotonic()
   with Controllers = edit running {
     drill.run(edit board, Timing { timeout: options.timeout, grace: options.grace }, event => {
-      Console.print(report.timeline_entry(grid, Clock.monotonic() - start, event))
+      print_now(report.timeline_entry(grid, Clock.monotonic() - start, event))
     })
   }
 

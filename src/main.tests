@@ -136,6 +136,16 @@ test "no drill starts without all its controllers" with scenarios {
   })
 }
 
+test "no drill starts with a controller that won't take its setup" with scenarios {
+  with_drill(() => {
+    // The name is more than a pipe can hold.
+    scenarios.write_file("long.json", samples.town_json.replace("west-tie", "w".repeat(200_000)))
+    Exec.register("/proc/self/exe", Script { steps: [:sleep(1h)] }, ["West"])
+    expect run_command("run long.json --fault n1")
+      == refusal("can't start the controller West: it doesn't read its input")
+  })
+}
+
 // Runs a controller that owns one closed switch, and tells it to open the switch that's named.
 fn run_one_request(trouble: Str, switch: Str = "a") -> CommandResult {
   setup =

@@ -2,6 +2,7 @@
 import children { Children }
 import exec
 import json
+import net
 import streams
 import system
 import tasks
@@ -9,6 +10,9 @@ import ./board { Command }
 import ./drill { Controllers, News }
 import ./network { ControllerId, Network }
 import ./protocol { Answer, Request, Setup }
+
+// How long a controller has to start, and take its setup.
+const start_limit = 60s
 
 pub type Processes { grid: Network, children: Children<ControllerId>, links: List<Link> }
 
@@ -35,17 +39,25 @@ pub fn Processes.start(grid: Network, setups: [Setup]) -> Processes {
     // The name is only there so that the operator can tell the processes apart.
     started = exec.start("/proc/self/exe controller -- {exec.any_argument(name)}", options)
     match started {
-      :started(_) => {}
+      :started(child) => hand_over(child, name, setups[id])
       :not_runnable => fail CannotStart { controller: name, reason: "the program can't be run" }
       :failed(cause) => fail CannotStart { controller: name, reason: "{cause}" }
     }
 
     _ = running.add(id, started)
-    _ = running.send(id, protocol.line(setups[id]))
     links.push(Link { lines: streams.LineReader.new(system.no_limit) })
   }
 
   Processes { grid, children: running, links }
+}
+
+// Writes the whole setup now, so that no command is queued behind it with its time running.
+fn hand_over(child: exec.Child, name: Str, setup: Setup) {
+  input = Exec.stream(child, :input) else panic("the input is a pipe")
+  match tasks.limit_waits(start_limit, () => Net.write(input, protocol.line(setup))) {
+    :sent | :closed => {}  // The drill learns of an exit in the usual way.
+    else => fail CannotStart { controller: name, reason: "it doesn't read its input" }
+  }
 }
 
 pub fn Processes.stop(edit self) { @children.stop_all() }

@@ -62,7 +62,7 @@ def check(length, room):
     with open(reader) as pipe:
         output = pipe.read().lstrip("#")
 
-    assert (drill.wait(), without_times(output)) == (0, without_times(EXPECTED)), (length, room, output)
+    assert (drill.wait(), without_times(output)) == (0, without_times(EXPECTED)), (length, room, output[:500])
 
 
 # On the longer feeders, a controller's list of switches is far more than a pipe can hold.
