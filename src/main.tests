@@ -237,6 +237,25 @@ test "no second tie closes after one that's never answered" with scenarios {
   })
 }
 
+test "a second pair of sources in doubt gets its own warning" with scenarios {
+  // c1 and c2 each open a switch next to the fault. c1 has a tie from n0 to n1, and c2 from n2 to
+  // n3.
+  wiring = `{"sources": ["n0", "n1", "n2", "n3"], "segments": ["n4", "n5", "n6"], "switches": [`
+    + `{"name": "s0", "from": "n4", "to": "n5", "controller": "c1", "position": "closed"},`
+    + `{"name": "s1", "from": "n4", "to": "n6", "controller": "c2", "position": "closed"},`
+    + `{"name": "s2", "from": "n0", "to": "n1", "controller": "c1", "position": "open"},`
+    + `{"name": "s3", "from": "n2", "to": "n3", "controller": "c2", "position": "open"}]}`
+  with_drill(() => {
+    scenarios.write_file("pairs.json", wiring)
+    expect story(run_command("run pairs.json --fault n4 --silent s0 --silent s1"))[2..6] == [
+      "c1 TIMED OUT, so its switches are unknown",
+      "WARNING: unknown switches may join the sources n0 and n1",
+      "c2 TIMED OUT, so its switches are unknown",
+      "WARNING: unknown switches may join the sources n2 and n3",
+    ]
+  })
+}
+
 test "whichever process is killed or held up, the ties close one at a time" with scenarios {
   with_drill(() => {
     ended = simulate(() => run_command("run town.json --fault n1 --stuck east-tie"))
