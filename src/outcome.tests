@@ -1,7 +1,8 @@
 import sim
-import ./drill { Controllers, Timing }
+import ./drill { Controllers, Event, Timing }
 import ./field { Conduct, FakeControllers, Field, Switchgear }
 import ./hindsight { Ending }
+import ./report
 import ./samples { SourceCount, Wire, carry_out, command, east, faulted, north, town }
 
 test "each dark segment has its cause" {
@@ -34,8 +35,13 @@ test "a segment that's surely dead is dark, even behind a silent controller" {
 data Part { wire: Wire, openness: Openness, conduct: Conduct }
 type Openness = Int where 0 <= it < 4
 
-// A network with a fault on n3. A switch that would join two sources is left open.
-fn generated(source_count: SourceCount, parts: [Part], is_strict: Bool = false) -> Board {
+// A network with a fault on one segment. A switch that would join two sources is left open.
+fn generated(
+  source_count: Int,
+  parts: [Part],
+  is_strict: Bool = false,
+  fault: Str = "n3",
+) -> Board {
   wires = parts.map(part => part.wire)
   unswitched = samples.wired(source_count, wires)
   var conducts = List.filled(parts.size, false), closed = List<Int>()
@@ -48,7 +54,7 @@ fn generated(source_count: SourceCount, parts: [Part], is_strict: Bool = false) 
     if conducts[id] { closed.push(id) }
   }
 
-  faulted(samples.wired(source_count, wires, closed), "n3", is_strict)
+  faulted(samples.wired(source_count, wires, closed), fault, is_strict)
 }
 
 fn run_safely(edit board: Board) {
@@ -95,6 +101,64 @@ test "a strict drill never has two sources in doubt" (
   conducts = board.states().map(state => state is not :open)
   for node in 0..board.grid.nodes.size {
     expect samples.sources_reaching(board.grid, conducts, node).size <= 1
+  }
+}
+
+// The pairs of sources that may be joined, as someone who has read this much of the timeline would
+// work them out.
+fn pairs_in_doubt(start: Board, events: [Event]) -> List<(Int, Int)> {
+  grid = start.grid
+  var may_be_closed = start.tracked.map(state => state is :closed), dropped = Set<Int>()
+  for event in events {
+    match event {
+      :sent(sent) => may_be_closed[sent.switch] = true
+      :done(sent) => may_be_closed[sent.switch] = sent.to is :closed
+      :failed(sent) => may_be_closed[sent.switch] = sent.to is :open
+      :timed_out(controller) | :lost(controller) => dropped.add(controller)
+      :reported_again(controller) => _ = dropped.swap_remove(controller)
+      else => {}
+    }
+  }
+
+  conducts = List.filled_by(grid.switches.size, id => {
+    may_be_closed[id] or dropped.has(grid.switches[id].controller)
+  })
+
+  List.filled_by(grid.source_count, source => Int(source)).flat_map(a => {
+    samples.sources_reaching(grid, conducts, a).filter(b => a < b).map(b => (a, b))
+  })
+}
+
+type SeveralSources = Int where 2 <= it <= 4
+
+test "sources are warned of when they come into doubt, and only then" (
+  source_count: SeveralSources,
+  parts: [Part; 12],
+  lags: List<u8>,
+) {
+  start = generated(source_count, parts, fault: "n4")
+  var board = copy start, events = List<Event>()
+  with Field = Switchgear(board), Controllers = FakeControllers(parts.map(p => p.conduct), lags) {
+    drill.run(edit board, Timing { timeout: 2s, grace: 5s }, event => events.push(event))
+  }
+
+  lines = events.map(event => report.timeline_entry(start.grid, 0s, event))
+  for at, line in lines {
+    if line.contains("WARNING") { continue }
+    before = pairs_in_doubt(start, events[..at])
+    after = pairs_in_doubt(start, events[..at + 1])
+
+    // The pairs that are named together in the warnings just below this line.
+    var warned = List<(Int, Int)>()
+    for warning in lines[at + 1..] {
+      if not warning.contains("WARNING") { break }
+      named = [0, 1, 2, 3].filter(source => warning.contains(" n{source}"))
+      pairs = named.flat_map(a => named.filter(b => a < b).map(b => (a, b)))
+      expect pairs.all(pair => after.has(pair)) and pairs.any(pair => not before.has(pair))
+      warned.extend(pairs)
+    }
+
+    expect after.all(pair => before.has(pair) or warned.has(pair))
   }
 }
 
