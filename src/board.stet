@@ -526,7 +526,7 @@ fn is_cut_off(grid: Network, states: [State], node: NodeId) -> Bool {
 }
 
 // Two sources that may be joined, if there are any.
-pub fn find_joined_sources(grid: Network, states: [State]) -> (NodeId, NodeId)? {
+fn find_joined_sources(grid: Network, states: [State]) -> (NodeId, NodeId)? {
   claim (result is none) == has_one_source_at_most(grid, states)
 
   found = feed(grid, states)

@@ -1,6 +1,6 @@
 // Runs the drill. Each controller works on one command at a time, and they all work at once.
-import ./board { Board, Command, find_joined_sources }
-import ./feed { state_at }
+import ./board { Board, Command }
+import ./feed { joined_sources, state_at }
 import ./network { ControllerId, NodeId, Position }
 import ./planner
 
@@ -30,7 +30,7 @@ pub type Event =
   | reported_again(ControllerId)
   | exited(ControllerId)
   | lost(ControllerId)
-  | sources_in_doubt(NodeId, NodeId)
+  | sources_in_doubt(List<NodeId>)
   | held_back(Command)  // The interlock still refused it when the drill ended.
 
 // Runs until there's nothing left to send or to wait for, and passes on each event as it happens.
@@ -77,9 +77,10 @@ pub fn run(edit board: Board, timing: Timing, record: fn(Event)) {
 
     for controller, deadline in deadlines {
       if board.contacts[controller] is :awaited(_) and deadline <= heard_at {
+        earlier = sources_in_doubt(board)
         board.record_timeout(controller)
         record(:timed_out(controller))
-        warn_of_doubt(board, record)
+        warn_of_doubt(board, earlier, record)
       }
     }
   }
@@ -180,16 +181,22 @@ fn take_news(edit board: Board, news: News, record: fn(Event)) {
       contact = board.contacts[controller]
       if contact.has_exited() { return }
 
+      earlier = sources_in_doubt(board)
       board.record_exit(controller)
       record(if contact is :idle { :exited(controller) } else { :lost(controller) })
-      if contact is :awaited(_) { warn_of_doubt(board, record) }
+      warn_of_doubt(board, earlier, record)
     }
   }
 }
 
-// A controller that has just dropped out may own an open tie, which now counts as closed.
-fn warn_of_doubt(board: Board, record: fn(Event)) {
-  if find_joined_sources(board.grid, board.states()) is some((first, second)) {
-    record(:sources_in_doubt(first, second))
+fn sources_in_doubt(board: Board) -> List<List<NodeId>> {
+  joined_sources(board.grid, board.states())
+}
+
+// A controller that has just dropped out may own open ties, which now count as closed. `earlier` is
+// what was in doubt before that.
+fn warn_of_doubt(board: Board, earlier: [List<NodeId>], record: fn(Event)) {
+  for group in sources_in_doubt(board) {
+    if not earlier.has(group) { record(:sources_in_doubt(group)) }
   }
 }

@@ -62,7 +62,7 @@ test "an exit is noticed before the news of it comes, and is recorded once" {
 test "an unknown tie between two sources gets a warning" {
   var board = faulted(town(), "e1")
   with Field = Switchgear(board), Controllers = FakeControllers(List.filled(10, Conduct.crash)) {
-    expect run_safely(edit board)[1..] == [:lost(east), :sources_in_doubt(0, 1)]
+    expect run_safely(edit board)[1..] == [:lost(east), :sources_in_doubt([0, 1])]
   }
 }
 
@@ -119,7 +119,7 @@ test "a command is answered in time, or else times out on the dot" (
         :done(sent) | :failed(sent) => _ = due.swap_remove(grid.switches[sent.switch].controller)
         :lost(controller) => _ = due.swap_remove(controller)
         :reported_again(controller) => expect not due.has(controller)
-        :exited(_) | :sources_in_doubt(_, _) | :held_back(_) => {}
+        :exited(_) | :sources_in_doubt(_) | :held_back(_) => {}
       }
 
       expect due.all((_, deadline) => now <= deadline)

@@ -81,6 +81,38 @@ pub fn feed(grid: Network, states: [State]) -> Feed {
   Feed { islands, sources_by_island }
 }
 
+// Each group of sources that may be joined to one another.
+pub fn joined_sources(grid: Network, states: [State]) -> List<List<NodeId>> {
+  require states.size == grid.switches.size
+  claim every group in result { group.size > 1 }
+  claim every a in 0..grid.source_count {
+    every b in 0..a {
+      are_joined(grid, states, a, b) == any group in result { group.has(a) and group.has(b) }
+    }
+  }
+
+  found = feed(grid, states)
+  var groups = List<List<NodeId>>()
+  for source in 0..grid.source_count {
+    invariant every group in groups {
+      group.size > 1 and every a: NodeId {
+        every b: NodeId {
+          if group.has(a) and group.has(b) { are_joined(grid, states, a, b) }
+        }
+      }
+    }
+
+    invariant every done in 0..source {
+      found.sources(done).size <= 1 or groups.has(found.sources(done))
+    }
+
+    group = found.sources(source)
+    if group.size > 1 { groups.push_unique(group) }
+  }
+
+  groups
+}
+
 // The states that power can be counted on to flow through: an unknown switch is taken as open.
 pub fn known_closed(states: [State]) -> List<State> {
   claim result.size == states.size

@@ -92,7 +92,7 @@ test "a strict drill never has two sources in doubt" (
       () => Field.is_safe(),
       () => {
         drill.run(edit board, Timing { timeout: 2s, grace: 5s }, event => {
-          expect event is not :sources_in_doubt(_, _)
+          expect event is not :sources_in_doubt(_)
         })
       },
     )

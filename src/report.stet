@@ -23,8 +23,10 @@ pub fn timeline_entry(grid: Network, elapsed: Duration, event: Event) -> Text {
     :exited(id) => "{grid.controllers[id]} EXITED, so its switches stay as they are"
     :lost(id) => "{grid.controllers[id]} EXITED without answering, so its switches are unknown"
     :held_back(command) => "HELD BACK, since it can't be shown to be safe: {command.describe(grid)}"
-    :sources_in_doubt(a, b) =>
-      "WARNING: unknown switches may join the sources {grid.nodes[a]} and {grid.nodes[b]}"
+    :sources_in_doubt(sources) => {
+      names = sources.map(source => grid.nodes[source])
+      "WARNING: unknown switches may join the sources {names.join(" and ")}"
+    }
   }
 
   "{elapsed.float_seconds().to_fixed(3).pad_start(8)}s  {words}"

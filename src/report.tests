@@ -33,7 +33,8 @@ test words_for {
   :exited(east)                         => "East EXITED, so its switches stay as they are"
   :lost(east)                           => "East EXITED without answering, so its switches are unknown"
   :held_back(command("n1-n2", :open))   => "HELD BACK, since it can't be shown to be safe: open n1-n2"
-  :sources_in_doubt(0, 2)               => "WARNING: unknown switches may join the sources north and west"
+  :sources_in_doubt([0, 2])             => "WARNING: unknown switches may join the sources north and west"
+  :sources_in_doubt([0, 1, 2])          => "WARNING: unknown switches may join the sources north and east and west"
 }
 
 test "the closing lists every segment that isn't known to be fed" {
