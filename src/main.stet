@@ -61,6 +61,15 @@ fn load(options: Options) -> Board {
     every state in result.tracked { state is not :unknown }
   }
 
+  // The board is a new one, for the network that was just read.
+  claim if succeeds {
+    last io.read returned bytes
+      and last network.parse(bytes) returned wiring
+      and last Board.new(given) returned made
+      and identical(given, wiring)
+      and identical(result, made)
+  }
+
   file = options.network
   contents = io.read(file.path()) catch e { fail Refusal { message: "{e}" } }
   grid = network.parse(contents) catch e { fail Refusal { message: "{file}: {e}" } }

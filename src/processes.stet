@@ -64,7 +64,10 @@ pub fn Processes.stop(edit self) { @children.stop_all() }
 
 pub Processes is Controllers {
   fn is_running(self, controller: ControllerId) -> Bool {
-    claim if result { last Exec.has_ended returned false }
+    claim if result {
+      last Children<ControllerId>.child(_, controller) returned some(process)
+        and last Exec.has_ended(process) returned false
+    }
 
     child = @children.child(controller) else return false
     not @links[controller].is_dismissed and not Exec.has_ended(child)
