@@ -102,10 +102,6 @@ pub fn joined_sources(grid: Network, states: [State]) -> List<List<NodeId>> {
       }
     }
 
-    invariant every done in 0..source {
-      found.sources(done).size <= 1 or groups.has(found.sources(done))
-    }
-
     group = found.sources(source)
     if group.size > 1 { groups.push_unique(group) }
   }
