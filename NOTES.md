@@ -2,36 +2,9 @@
 
 ## Open questions for the owner
 
-**What should happen when a controller that owns an open tie times out?** The spec marks all of its
-switches unknown, counts unknown as possibly closed, and allows no segment two sources under those
-states. But a tie between two live feeders then counts as closed, though nobody has touched it. All
-three can only hold if such a controller is never sent a command, and then a fault on its feeder
-can't even be isolated.
-
-Both answers are built, and the question is which should be the default.
-
-- By default the drill does command it, since otherwise a fault on any feeder that owns a tie gets no
-  switching at all. No close is sent that would give a segment two sources under the spec's states,
-  and no segment ever really has two. But a timeout alone can leave the drill unable to rule it out.
-  It then puts a warning in the timeline, and closes nothing there.
-- `--strict` keeps the spec to the letter. It holds back any command whose timeout would show two
-  sources, and leaves those segments dark. `--fault e1` on examples/town.json shows the difference.
-
-**Should `--strict` look for the order that restores most?** It closes breakers first, as the default
-does. But once a feeder is live again, a neighbour with a tie to it can't be commanded at all. If that
-neighbour also owns the only tie to the segments beyond the fault, they stay dark with no trouble at
-all, though closing both ties in place of the breaker would have restored everything. The alternative
-is to search the orders, and move customers off their own feeder.
-
-**Should the drill open a switch to get around a silent controller's tie?** A silent controller's open
-tie counts as closed, so every segment behind it is left alone, and is listed as "no source could
-safely be switched to it". Opening a switch between them would let another neighbour pick up the far
-ones. That means more switching, and a split that stays if the controller reports again.
-
-**Does a drill have to be quick with hundreds of feeders dead at once?** A fault on a live network of
-20,000 segments takes under a second. But the drill plans afresh for each command, and `--strict` asks
-again about each one that it's holding back. With every breaker open, that takes about 10 s for 200
-feeders, and 40 s for 400, against 2 s without `--strict`. A cure needs a more intricate interlock.
+**Should `--strict` split an area for a close that it's holding back?** If one controller
+owns both ties to a dead area, `--strict` can't command it until the area is parted. The drill only
+splits for closes that it could send as things stand, so that area stays dark, as it does without loads.
 
 ## Rules that must always hold
 
@@ -41,15 +14,28 @@ feeders, and 40 s for 400, against 2 s without `--strict`. A cure needs a more i
    counts as closed for that.
 4. A controller that times out has all its switches marked unknown until it reports again.
 5. No command is sent to a controller whose process has exited.
-6. The drill never cuts off a segment that has power.
+6. The drill never cuts off a segment that has power, not even to make room.
 7. Every segment that ends without power is listed.
+8. No close is sent that could leave its source over capacity, however the unanswered commands turn
+   out, and with several controllers working at once.
+9. Without `--strict`, if every controller answers in time, the drill never ends while more switching
+   of dead segments could safely restore another within capacity.
 
 ## Other rules
 
+- The drill commands a controller even if it owns an open tie between two live feeders. If that one
+  times out, the tie counts as closed, so the drill can't rule out two sources, though no segment
+  really has two. It puts a warning in the timeline, and closes nothing there. `--strict` holds back
+  any command whose timeout would show two sources, and leaves those segments dark.
+- `--strict` closes in the same order as the default, and searches no other, even one that would
+  restore more.
+- No switch is opened to get around a silent controller's tie. The segments behind it are left alone.
+- A drill with hundreds of feeders dead at once needn't be quick. One fault on 20,000 live segments
+  takes seconds at most.
 - Only a command moves a switch. So one answer from a silent controller makes all its switches known
   again, and a controller that exits with nothing to answer leaves its switches as it reported them.
 - Every segment but the faulted one counts as healthy, and is picked up even if it was already dead
-  in the file. Sources have no limit on their load.
+  in the file.
 - Breakers are closed before ties, and otherwise switches are tried in the file's order. A close
   whose controller is busy keeps its turn for the segments that it would feed.
 - The printed plan takes one command at a time. Controllers work at once, so even with no trouble the
@@ -71,3 +57,24 @@ feeders, and 40 s for 400, against 2 s without `--strict`. A cure needs a more i
 - Loops are allowed within one source's feeders. A file whose closed switches join two sources is
   refused.
 - Sources and segments share one set of names. No name is blank or has control characters.
+
+## Rules for loads and capacities
+
+- Segments fit a source if they, plus all that it may already feed, come to no more than its capacity.
+  Unknown switches and unanswered closes count as closed.
+- A source starts overloaded if it's over its capacity once protection has tripped. It keeps its
+  segments, and takes nothing, not even a segment with no load.
+- A close whose controller is busy also keeps its turn for its source's capacity.
+- A dead area is only split when no answer is due, one open at a time, and only for closes that could
+  be sent then. A file with no capacities is never split.
+- Segments that can't be parted, because a switch is stuck or its controller is silent, has exited or
+  is held back by `--strict`, go together or not at all. The drill splits at other switches instead.
+- Segments that can't be parted from a switch that may yet open are left out of any part.
+- If a split needs only an open that `--strict` holds back, the timeline ends by naming it. A close that
+  doesn't fit isn't named there.
+- A dark segment has `not enough spare capacity` if the drill would send it power, were it to go on from
+  where it ended with no capacities, and with every further command succeeding.
+- The Load figures count what the lists say. A segment that's listed as dark counts for no source. A
+  figure begins `up to` even if the segment that may be dark has no load, and a source is OVERLOADED
+  whenever its figure is above its capacity.
+- `null` is refused for `loads` and `capacities`, and so is a number with a point or an exponent.
