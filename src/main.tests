@@ -38,6 +38,31 @@ test "a wiring mistake is named" with scenarios {
   })
 }
 
+test "a mistake in the loads or capacities is named" with scenarios {
+  (before, after, message) = each(
+    (`, "w2": 150`, "", "loads leaves out the segment w2"),
+    (`"w2": 150`, `"w2": 150, "w3": 1`, `loads has "w3", which isn't a segment`),
+    (`"w2": 150`, `"w2": 150, "west": 1`, `loads has "west", which isn't a segment`),
+    (`"w2": 150`, `"w2": 150, "n1": 100`, `"loads.n1": appears twice`),
+    (`"w2": 150`, `"w2": -1`, `"loads.w2": must be 0 to 1000000000`),
+    (`"w2": 150`, `"w2": 1000000001`, `"loads.w2": must be 0 to 1000000000`),
+    (`"w2": 150`, `"w2": 1.5`, `"loads.w2": must be a whole number`),
+    (`"w2": 150`, `"w2": "150"`, `"loads.w2": must be a whole number`),
+    (`"east": 900`, `"east": 900, "e2": 500`, `capacities has "e2", which isn't a source`),
+    (`"east": 900`, `"east": 900, "east": 900`, `"capacities.east": appears twice`),
+    (`"east": 900`, `"east": 1000000001`, `"capacities.east": must be 0 to 1000000000`),
+    (`"east": 900`, `"east": null`, `"capacities.east": is null`),
+    (`{"east": 900}`, "null", `"capacities": is null`),
+    (samples.town_loads, `"loads": null`, `"loads": is null`),
+    (samples.town_loads + ",", "", "capacities can't be given without loads"),
+  )
+  with_drill(() => {
+    file = samples.loaded_town_json(`"east": 900`).replace(before, after)
+    scenarios.write_file("wrong.json", file)
+    expect run_command("run wrong.json --fault n2") == refusal("wrong.json: {message}")
+  })
+}
+
 test "a fault has to be on a segment" with scenarios {
   with_drill(() => {
     expect run_command("run town.json --fault north")

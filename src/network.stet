@@ -13,6 +13,8 @@ fn is_name(text: Str) -> Bool {
   not text.is_blank() and not text.chars.any(c => c < ' ' or c.is_unsafe_to_print())
 }
 
+pub type Kilowatts = Int where 0 <= it <= 1_000_000_000
+
 pub type Position = open | closed
 
 pub Position is Json
@@ -31,8 +33,16 @@ pub type Network {
   pub readonly source_count: Size,
   pub readonly switches: List<Switch>,
   pub readonly controllers: List<Name>,
+  pub readonly has_loads: Bool,
+
+  // For each node. A source's load is 0, and so is every load if the file gives none.
+  pub readonly loads: List<Kilowatts>,
+
+  // For each source. It's none if the source has no limit.
+  pub readonly capacities: List<Kilowatts?>,
 }
   claim @source_count <= @nodes.size
+  claim @loads.size == @nodes.size and @capacities.size == @source_count
   claim every switch in @switches {
     switch.from < @nodes.size and switch.to < @nodes.size and switch.controller < @controllers.size
   }
@@ -60,13 +70,27 @@ pub fn Network.find_switch(self, name: Str) -> SwitchId? {
   @switches.find_where(switch => switch.name == name)
 }
 
-data NetworkFile is Json { sources: List<Name>, segments: List<Name>, switches: List<SwitchEntry> }
+data NetworkFile {
+  sources: List<Name>,
+  segments: List<Name>,
+  switches: List<SwitchEntry>,
+  loads: Map<Text, Kilowatts>?,
+  capacities: Map<Text, Kilowatts>?,
+}
+
+NetworkFile is Json { null_is_none = false }
+
 data SwitchEntry is Json { name: Name, from: Name, to: Name, controller: Name, position: Position }
 
 pub type Mistake =
   | repeated_name(Text)
   | unknown_end(switch: Text, end: Text)
   | same_ends(switch: Text)
+  | missing_load(segment: Text)
+  | not_a_segment(Text)
+  | not_a_source(Text)
+  | wrong_figure(message: Text)
+  | capacities_without_loads
 
 pub Mistake is Shown {
   fn text(self) -> Text {
@@ -75,11 +99,27 @@ pub Mistake is Shown {
       :unknown_end(switch, end) =>
         "switch {switch} leads to {end}, which isn't a source or a segment"
       :same_ends(switch) => "switch {switch} has the same thing at both ends"
+      :missing_load(segment) => "loads leaves out the segment {segment}"
+      :not_a_segment(name) => "loads has {json.quote(name)}, which isn't a segment"
+      :not_a_source(name) => "capacities has {json.quote(name)}, which isn't a source"
+      :wrong_figure(message) => message
+      :capacities_without_loads => "capacities can't be given without loads"
     }
   }
 }
 
-pub fn parse(contents: [u8]) -> Network { connect(json.decode_strict<NetworkFile>(contents)) }
+pub fn parse(contents: [u8]) -> Network {
+  file = json.decode_strict<NetworkFile>(contents) catch e {
+    // The error's own text would hide which segment or source it's about.
+    if e.path.starts_with("loads") or e.path.starts_with("capacities") {
+      fail Mistake.wrong_figure(e.public_message())
+    }
+
+    fail e
+  }
+
+  connect(file)
+}
 
 // The switch has the name, ends, controller and position that the file gives it.
 spec fn is_as_entered(
@@ -110,6 +150,20 @@ fn connect(file: NetworkFile) -> Network {
     }
   }
 
+  claim if succeeds { result.has_loads == (file.loads is not none) }
+  claim if succeeds and file.loads is some(given) {
+    every node, load in result.loads {
+      if result.is_source(node) { load == 0 } else { given.get(result.nodes[node]) == load }
+    }
+  }
+
+  claim if succeeds {
+    every source, capacity in result.capacities {
+      capacity
+        == if file.capacities is some(given) { given.get(file.sources[source]) } else { none }
+    }
+  }
+
   nodes = file.sources + file.segments
   node_ids = number_names(nodes)
   _ = number_names(file.switches.map(entry => entry.name))
@@ -127,7 +181,41 @@ fn connect(file: NetworkFile) -> Network {
     switches.push(Switch { name: entry.name, from, to, controller, position: entry.position })
   }
 
-  Network { nodes, source_count: file.sources.size, switches, controllers }
+  Network {
+    nodes,
+    source_count: file.sources.size,
+    switches,
+    controllers,
+    has_loads: file.loads is not none,
+    loads: read_loads(file),
+    capacities: read_capacities(file),
+  }
+}
+
+fn read_loads(file: NetworkFile) -> List<Kilowatts> {
+  given = file.loads else return List.filled(file.sources.size + file.segments.size, 0)
+  if find_stranger(given, file.segments) is some(name) { fail Mistake.not_a_segment(name) }
+
+  var loads = List.filled(file.sources.size, Kilowatts(0))
+  for segment in file.segments {
+    loads.push(given.get(segment) else fail Mistake.missing_load(segment))
+  }
+
+  loads
+}
+
+fn read_capacities(file: NetworkFile) -> List<Kilowatts?> {
+  given = file.capacities else return List.filled(file.sources.size, none)
+  if file.loads is none { fail Mistake.capacities_without_loads }
+  if find_stranger(given, file.sources) is some(name) { fail Mistake.not_a_source(name) }
+
+  file.sources.map(source => given.get(source))
+}
+
+// The first name that has a figure, and isn't one of `names`.
+fn find_stranger(figures: Map<Text, Kilowatts>, names: [Name]) -> Text? {
+  known = Set.of(names)
+  figures.keys().first_where(name => not known.has(name))
 }
 
 // Maps each name to its position, and fails if one is repeated.

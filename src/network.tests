@@ -35,3 +35,10 @@ test "a switch has to be open or closed" {
   expect parse_changed(`"open"`, `"ajar"`) fails json.Error { path: "switches[6].position", .. }
   expect parse_changed(`, "position": "open"`, "") fails json.Error { .. }
 }
+
+test "each node has its load, and a source that's left out has no limit" {
+  town = samples.loaded_town(`"west": 1000000000, "east": 0`)
+  expect town.has_loads and town.loads == [0, 0, 0, 100, 200, 300, 400, 250, 250, 150, 150]
+  expect town.capacities == [none, 0, 1_000_000_000]
+  expect not samples.town().has_loads and samples.town().capacities == [none, none, none]
+}

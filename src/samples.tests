@@ -10,6 +10,20 @@ pub fn town() -> Network {
   network.parse(town_json) catch e { panic("{e}") }
 }
 
+// A network's file with more members, such as `"loads": {…}`.
+pub fn with_members(file: [u8], members: Str) -> List<u8> { concat(["\{{members},", file[1..]]) }
+
+pub const town_loads = `"loads": {"n1": 100, "n2": 200, "n3": 300, "n4": 400, "e1": 250, "e2": 250, "w1": 150, "w2": 150}`
+
+// The town with its loads, and these capacities.
+pub fn loaded_town_json(capacities: Str) -> List<u8> {
+  with_members(town_json, "{town_loads}, \"capacities\": \{{capacities}}")
+}
+
+pub fn loaded_town(capacities: Str) -> Network {
+  network.parse(loaded_town_json(capacities)) catch e { panic("{e}") }
+}
+
 // The town's wiring, with each switch given to a numbered controller.
 pub fn town_owned_by(owners: [Int]) -> Network {
   grid = town()
