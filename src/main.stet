@@ -19,6 +19,7 @@ claim never uses Controllers.send except [drill.send_next]
 // Rehearses restoring power after a feeder fault.
 type Mode =
   | run(Options)            // run a drill
+  | plan(PlanOptions)       // show the plan and what it would restore, with no controllers
   | controller(name: Text)  // act as one feeder's controller, which `run` starts for you
 
 data Options {
@@ -31,6 +32,12 @@ data Options {
   late: List<Text>,       // a switch whose controller takes 1.5 timeouts to move it and answer
   silent: List<Text>,     // a switch whose controller moves it and never answers
   crash: List<Text>,      // a switch whose controller moves it and exits
+}
+
+data PlanOptions {
+  network: cli.File,  // the sources, segments and switches, as JSON
+  fault: Text,        // the faulted segment
+  strict: Bool,       // plan no command whose timeout would leave two sources possibly joined
 }
 
 type Timeout = Duration where it > 0s, "must be more than 0s"
@@ -49,12 +56,14 @@ Options is cli.Cli {
   crash as "--crash SWITCH"
 }
 
+PlanOptions is cli.Cli { network as "NETWORK", fault as "--fault SEGMENT" }
+
 // Why a drill can't start.
 type Refusal { message: Text }
 
-fn load(options: Options) -> Board {
+fn load(file: cli.File, segment: Str, is_strict: Bool) -> Board {
   claim if succeeds {
-    result.grid.nodes[result.fault] == options.fault and result.is_strict == options.strict
+    result.grid.nodes[result.fault] == segment and result.is_strict == is_strict
   }
 
   claim if succeeds {
@@ -70,12 +79,11 @@ fn load(options: Options) -> Board {
       and identical(result, made)
   }
 
-  file = options.network
   contents = io.read(file.path()) catch e { fail Refusal { message: "{e}" } }
   grid = network.parse(contents) catch e { fail Refusal { message: "{file}: {e}" } }
-  fault = grid.find_segment(options.fault)
-    else fail Refusal { message: "--fault: there's no segment named {options.fault}" }
-  Board(grid, fault, is_strict: options.strict) catch e { fail Refusal { message: "{file}: {e}" } }
+  fault = grid.find_segment(segment)
+    else fail Refusal { message: "--fault: there's no segment named {segment}" }
+  Board(grid, fault, is_strict) catch e { fail Refusal { message: "{file}: {e}" } }
 }
 
 fn troubles(grid: Network, options: Options) -> Map<SwitchId, Trouble> {
@@ -160,12 +168,14 @@ fn run_drill(options: Options) -> Bool {
   claim before drill.run(first, _, _) {
     last load returned loaded
       and identical(loaded, first)
+      and first.grid.nodes[first.fault] == options.fault
+      and first.is_strict == options.strict
       and last Processes.start(wiring, given) returned _
       and identical(wiring, first.grid)
       and agrees_with(first, given)
   }
 
-  var board = load(options)
+  var board = load(options.network, options.fault, options.strict)
   grid = board.grid
   controller_setups = setups(board, options)
   var running = Processes.start(grid, controller_setups) catch e {
@@ -181,8 +191,23 @@ fn run_drill(options: Options) -> Bool {
   }
 
   running.stop()
+  print_outcome(board)
+}
+
+// Returns whether every healthy segment would have power.
+fn show_plan(options: PlanOptions) -> Bool {
+  claim never uses programs
+
+  var board = load(options.network, options.fault, options.strict)
+  plan = planner.rehearse(edit board)
+  Console.print(report.fault_and_plan(board, plan))
+  print_outcome(board)
+}
+
+// Returns whether every healthy segment has power.
+fn print_outcome(board: Board) -> Bool {
   supplies = outcome.supplies(board)
-  Console.print(report.closing(grid, supplies))
+  Console.print(report.closing(board.grid, supplies))
   outcome.is_restored(supplies)
 }
 
@@ -196,14 +221,14 @@ fn run_controller(name: Str) -> u8 {
 
 fn main() -> u8 {
   // Otherwise the last `--fault` would win, and the drill would send power into the others.
-  match cli.read<Mode>("drill", reject_repeats: true) catch e { return cli.report(e) } {
-    :run(options) => {
-      is_restored = run_drill(options) catch e {
-        return io.report(2, "drill: {system.unquoted_line(e.message)}")
-      }
-
-      if is_restored { 0 } else { 1 }
-    }
-    :controller(name) => run_controller(name)
+  mode = cli.read<Mode>("drill", reject_repeats: true) catch e { return cli.report(e) }
+  is_restored = match mode {
+    :run(options) => run_drill(options)
+    :plan(options) => show_plan(options)
+    :controller(name) => return run_controller(name)
+  } catch e {
+    return io.report(2, "drill: {system.unquoted_line(e.message)}")
   }
+
+  if is_restored { 0 } else { 1 }
 }

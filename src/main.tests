@@ -322,3 +322,43 @@ test "only a strict drill leaves alone a controller whose tie leads to a live fe
     ]
   })
 }
+
+test "a plan is shown without starting a controller" with scenarios {
+  with_drill(() => {
+    Exec.register("/proc/self/exe", Script { runnable: false })
+    stdout = """
+      Fault on n2. Protection tripped north-breaker.
+
+      Plan
+        North: open n1-n2
+        North: open n2-n3
+        North: close north-breaker
+        East: close east-tie
+
+      Left dark
+        n2: faulted
+
+      """
+    expect run_command("plan town.json --fault n2") == CommandResult { stdout }
+  })
+}
+
+test "a plan is what an untroubled drill prints, without the timeline" with scenarios {
+  with_drill(() => {
+    arguments = "town.json --fault {each("n1", "n3", "e1", "w2")}{each("", " --strict")}"
+    ran = run_command("run {arguments}")
+    sections = ran.stdout.split_text("\n\n").filter(section => not section.starts_with("Timeline"))
+    expect run_command("plan {arguments}")
+      == CommandResult { exit_code: ran.exit_code, stdout: sections.join("\n\n") }
+  })
+}
+
+test "a plan takes one fault, and no option but --strict" with scenarios {
+  with_drill(() => {
+    option = each("--fault n2", "--stuck n1-n2", "--late n1-n2", "--timeout 1s", "--grace 1s")
+    ended = run_command("plan town.json --fault n1 {option}")
+    expect ended.exit_code == 2 and ended.stdout == "" and ended.stderr.contains(option.cut(' ').0)
+    expect run_command("plan town.json --fault north")
+      == refusal("--fault: there's no segment named north")
+  })
+}

@@ -57,9 +57,16 @@ pub fn proposals(board: Board) -> List<Command> {
 }
 
 // The sequence that the drill would follow if every command succeeded before the next was sent.
-pub fn plan(take board: Board) -> List<Command> {
+pub fn plan(take board: Board) -> List<Command> { rehearse(edit board) }
+
+// Returns the plan, and leaves the board as it would be after it.
+pub fn rehearse(edit board: Board) -> List<Command> {
+  claim board.follows_from(old board)
+
   var sequence = List<Command>()
   while permit_first(edit board) is some(command) {
+    invariant board.follows_from(old board)
+
     board.record_answer(board.owner(command.switch), command.to)
     sequence.push(command)
   }

@@ -6,11 +6,15 @@ import ./outcome { Cause, Supply }
 
 // The fault, the plan, and the heading that the timeline goes under.
 pub fn opening(board: Board, plan: [Command]) -> Text {
+  "{fault_and_plan(board, plan)}\n\nTimeline"
+}
+
+pub fn fault_and_plan(board: Board, plan: [Command]) -> Text {
   grid = board.grid
   tripped = board.tripped.map(id => grid.switches[id].name).join(", ")
   trip = if tripped.is_empty() { "It's already dead." } else { "Protection tripped {tripped}." }
   steps = plan.map(command => "{owner_name(grid, command)}: {command.describe(grid)}")
-  "Fault on {grid.nodes[board.fault]}. {trip}\n{section("Plan", steps)}\n\nTimeline"
+  "Fault on {grid.nodes[board.fault]}. {trip}\n{section("Plan", steps)}"
 }
 
 pub fn timeline_entry(grid: Network, elapsed: Duration, event: Event) -> Text {
