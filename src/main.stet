@@ -208,6 +208,10 @@ fn show_plan(options: PlanOptions) -> Bool {
 fn print_outcome(board: Board) -> Bool {
   supplies = outcome.supplies(board)
   Console.print(report.closing(board.grid, supplies))
+  if board.grid.has_loads {
+    Console.print(report.loads(board.grid, outcome.tally(board, supplies)))
+  }
+
   outcome.is_restored(supplies)
 }
 

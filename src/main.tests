@@ -362,3 +362,47 @@ test "a plan takes one fault, and no option but --strict" with scenarios {
       == refusal("--fault: there's no segment named north")
   })
 }
+
+// What's printed from the heading "Left dark" on.
+fn ending(ended: CommandResult) -> Text {
+  "Left dark{ended.stdout.cut_text("Left dark").1 else panic("there's no list in {ended}")}"
+}
+
+test "a file with loads ends with each source's load, and what's without power" with scenarios {
+  with_drill(() => {
+    scenarios.write_file("loaded.json", samples.loaded_town_json(`"east": 1200, "west": 299`))
+    ended = run_command("{each("run", "plan")} loaded.json --fault n2")
+    expect ended.exit_code == 0
+    expect ending(ended) == """
+      Left dark
+        n2: faulted
+
+      Load
+        north: 100 kW
+        east: 1200 of 1200 kW
+        west: 300 of 299 kW, OVERLOADED
+
+      Without power: 200 kW
+
+      """
+  })
+}
+
+test "a segment that may be dark counts for its source, and as without power" with scenarios {
+  with_drill(() => {
+    scenarios.write_file("loaded.json", samples.loaded_town_json(`"east": 1200`))
+    ended = run_command("run loaded.json --fault n2 {each("--silent", "--crash")} east-tie")
+    expect ended.exit_code == 1
+    expect ending(ended).ends_with("""
+        e2
+
+      Load
+        north: 100 kW
+        east: up to 1200 of 1200 kW
+        west: 300 kW
+
+      Without power: up to 1400 kW
+
+      """)
+  })
+}

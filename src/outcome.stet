@@ -52,6 +52,29 @@ pub fn is_restored(supplies: [Supply]) -> Bool {
   supplies.all(supply => supply is :fed | :dark(:faulted))
 }
 
+// The load of some segments. It's only an upper limit if one of them may be dark.
+pub data Figure { kilowatts: Int = 0, is_upper_limit: Bool = false }
+
+pub data Tally { by_source: List<Figure>, without_power: Figure }
+
+// Adds up the loads as the lists have them. A segment that may be dark counts both ways.
+pub fn tally(board: Board, supplies: [Supply]) -> Tally {
+  power = feed(board.grid, board.tracked)
+  var by_source = List.filled(board.grid.source_count, Figure {}), without_power = Figure {}
+  for node, supply in supplies {
+    load = board.grid.loads[node]
+    for source in power.sources(node) { by_source[source].add(load, supply) }
+    if supply is not :fed { without_power.add(load, supply) }
+  }
+
+  Tally { by_source, without_power }
+}
+
+fn Figure.add(edit self, load: Int, supply: Supply) {
+  @kilowatts += load
+  if supply is :unconfirmed { @is_upper_limit = true }
+}
+
 // However the switches really stand, a segment that's called fed has power, and one that's called
 // dark has none.
 pub proof fn the_list_is_true(board: Board, real: [State]) {

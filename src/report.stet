@@ -2,7 +2,7 @@
 import ./board { Board, Command }
 import ./drill { Event }
 import ./network { Network }
-import ./outcome { Cause, Supply }
+import ./outcome { Cause, Figure, Supply, Tally }
 
 // The fault, the plan, and the heading that the timeline goes under.
 pub fn opening(board: Board, plan: [Command]) -> Text {
@@ -50,6 +50,25 @@ pub fn closing(grid: Network, supplies: [Supply]) -> Text {
   text = section("Left dark", dark)
   if unconfirmed.is_empty() { return text }
   "{text}\n{section("May be dark, since their power depends on an unknown switch", unconfirmed)}"
+}
+
+// Each source's load, and the load that's without power.
+pub fn loads(grid: Network, tally: Tally) -> Text {
+  lines = List.filled_by(grid.source_count, source => {
+    figure = tally.by_source[source]
+    start = "{grid.nodes[source]}: {amount(figure)}"
+    match grid.capacities[source] {
+      none => "{start} kW"
+      some(capacity) if figure.kilowatts > capacity => "{start} of {capacity} kW, OVERLOADED"
+      some(capacity) => "{start} of {capacity} kW"
+    }
+  })
+
+  "{section("Load", lines)}\n\nWithout power: {amount(tally.without_power)} kW"
+}
+
+fn amount(figure: Figure) -> Text {
+  "{if figure.is_upper_limit { "up to " } else { "" }}{figure.kilowatts}"
 }
 
 table explain(cause: Cause) -> Str {
