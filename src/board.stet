@@ -1,6 +1,7 @@
 // The control room's board: what's known about each switch while the fault is on the network.
 part proofs/board
 
+import ./capacity { fits, has_room_to_close, island_loads }
 import ./feed { State, are_joined, feed, is_division, is_rising, known_closed, state_at }
 import ./network { ControllerId, Network, NodeId, Position, Switch, SwitchId }
 
@@ -297,7 +298,7 @@ pub spec fn Board.may_open(self, id: Int) -> Bool {
 }
 
 // The switch is open, one end is dead, the other has one source at most, and neither is joined to
-// the fault.
+// the fault. That source has the capacity for both.
 pub spec fn Board.may_close(self, id: Int) -> Bool {
   if not (0 <= id < @tracked.size) { return false }
   switch = @grid.switches[id]
@@ -306,6 +307,7 @@ pub spec fn Board.may_close(self, id: Int) -> Bool {
     and not touches(@grid, @states(), id, @fault)
     and is_fed_once_at_most(@grid, @states(), switch.from)
     and is_fed_once_at_most(@grid, @states(), switch.to)
+    and has_room_to_close(@grid, @states(), switch)
 }
 
 // Power that was sent through this switch could be cut off again, if another one opened late.
@@ -421,6 +423,7 @@ fn Board.is_safe_to_close(self, id: SwitchId) -> Bool {
     and found.sources(switch.from).size + found.sources(switch.to).size <= 1
     and not found.joins(@fault, switch.from)
     and not found.joins(@fault, switch.to)
+    and (not @grid.has_capacities() or fits(@grid, found, island_loads(@grid, found), switch))
 }
 
 fn Board.meets_unanswered_open(self, id: SwitchId) -> Bool {

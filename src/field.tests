@@ -1,4 +1,5 @@
 // Simulated switchgear and controllers, which know where each switch really stands.
+import random
 import tasks
 import ./board { Board, Command }
 import ./drill { Controllers, News }
@@ -16,6 +17,15 @@ pub type Conduct =
   | crash
   | crash_and_stuck
   | answer_and_exit
+
+// For each switch, with about one in four in trouble.
+pub fn random_conducts(edit rng: random.Rng, grid: Network, troubles: [Conduct]) -> List<Conduct> {
+  grid.switches.map(_ => if rng.below(4) == 0 {
+    troubles[rng.below(troubles.size)]
+  } else {
+    :prompt
+  })
+}
 
 pub shared port Field = Switchgear { is_safe, sources, is_closed, move }
 
@@ -37,7 +47,7 @@ fn Switchgear.sources(self, node: Int) -> List<Int> {
   samples.sources_reaching(@grid, @closed, node)
 }
 
-// No segment has two sources, the fault has none, and nobody has lost power.
+// No segment has two sources, the fault has none, and nobody has lost power. `move` checks loads.
 fn Switchgear.is_safe(self) -> Bool {
   for node, had_power in @had_power {
     count = @sources(node).size
@@ -52,7 +62,14 @@ fn Switchgear.is_closed(self, switch: Int) -> Bool { @closed[switch] }
 fn Switchgear.move(edit self, command: Command) {
   @closed[command.switch] = command.to is :closed
   for node in 0..@had_power.size {
-    @had_power[node] = @had_power[node] or @sources(node).size > 0
+    for source in @sources(node) {
+      // A source that gains a segment has to be within its capacity.
+      if not @had_power[node] and @grid.capacities[source] is some(limit) {
+        expect samples.load_reached(@grid, @closed, source) <= limit
+      }
+
+      @had_power[node] = true
+    }
   }
 }
 

@@ -4,6 +4,7 @@
 // A drill ends because each switch moves at most twice. It's only opened while it's dead, closing
 // it makes it live for good, and one that fails isn't tried again.
 import ./board { Board, Command, is_dead }
+import ./capacity { fits, island_loads }
 import ./feed { Feed, State, feed, known_closed }
 import ./network { ControllerId, Switch, SwitchId }
 
@@ -112,8 +113,8 @@ fn isolating_opens(board: Board, states: [State], barred: Set<ControllerId>) -> 
   opens
 }
 
-// The closes that would take power from a live node to a dead and healthy one. Breakers come first,
-// so that a feeder takes back what it can before its neighbours are asked.
+// The closes that would take power from a live node to a dead and healthy area that fits. Breakers
+// come first, so that a feeder takes back what it can before its neighbours are asked.
 fn restoring_closes(board: Board, states: [State]) -> List<Command> {
   proved require states == board.states()
   claim every command in result { has_not_failed(board, command) }
@@ -151,11 +152,18 @@ fn restoring_closes(board: Board, states: [State]) -> List<Command> {
     closes.push(Command { switch: id, to: :closed })
   }
 
-  without_overtaking(board, possible, breakers + ties)
+  without_overtaking(board, possible, that_fit(board, possible, breakers + ties))
+}
+
+fn that_fit(board: Board, possible: Feed, take closes: List<Command>) -> List<Command> {
+  if not board.grid.has_capacities() { return closes }
+
+  totals = island_loads(board.grid, possible)
+  closes.filter(close => fits(board.grid, possible, totals, board.grid.switches[close.switch]))
 }
 
 // A close that's only waiting for its controller to be free keeps its turn, so this leaves out any
-// later one for the same dead segments.
+// later one for the same dead segments, or from the same source if that has a limit.
 fn without_overtaking(board: Board, possible: Feed, closes: [Command]) -> List<Command> {
   claim every close in result { closes.has(close) }
   claim board.is_waiting() or result == closes
@@ -165,9 +173,13 @@ fn without_overtaking(board: Board, possible: Feed, closes: [Command]) -> List<C
     invariant board.is_waiting() or (kept == closes[..at] and spoken_for.is_empty())
 
     switch = board.grid.switches[close.switch]
-    island = possible.island(if possible.is_dead(switch.from) { switch.from } else { switch.to })
-    if not spoken_for.has(island) { kept.push(close) }
-    if board.contacts[switch.controller] is :awaited(_) { spoken_for.add(island) }
+
+    // A dead end has no sources, so it's always among these.
+    contested = [switch.from, switch.to]
+      .filter(end => possible.sources(end).all(source => board.grid.capacities[source] is not none))
+      .map(end => possible.island(end))
+    if not contested.any(island => spoken_for.has(island)) { kept.push(close) }
+    if board.contacts[switch.controller] is :awaited(_) { spoken_for.extend(contested) }
   }
 
   kept

@@ -1,5 +1,6 @@
 // Networks for the tests.
 import json
+import random
 import ./board { Board, Command }
 import ./network { Network, Position }
 
@@ -90,6 +91,94 @@ pub fn wired(source_count: Int, wires: [Wire], closed: [Int] = []) -> Network {
   segments = json.encode(copy names[source_count..])
   text = "\{\"sources\": {sources}, \"segments\": {segments}, \"switches\": [{switches.join(",")}]}"
   network.parse(text) catch e { panic("{e}") }
+}
+
+// A network in a few words. "east=900 west" has a source with a capacity and one without, and
+// "a=100 b=50" has the segments and their loads. In "east-a:E a/b:N", the switch east-a is closed
+// and is E's, and a/b is open and is N's.
+pub fn sketched_json(sources: Str, segments: Str, switches: Str) -> Text {
+  entries = switches.words().map(word => {
+    (name, some(controller)) = word.cut(':') else panic("{word} has no controller")
+    is_open = name.has('/')
+    ends = name.split(if is_open { '/' } else { '-' }).list()
+    json.object()
+      .put("name", copy name)
+      .put("from", copy ends[0])
+      .put("to", copy ends[1])
+      .put("controller", copy controller)
+      .put("position", if is_open { Position.open } else { Position.closed })
+      .finish()
+  })
+
+  json.object()
+    .put("sources", sources.words().map(word => copy word.cut('=').0))
+    .put("segments", figures(segments).keys())
+    .put("loads", figures(segments))
+    .put("capacities", figures(sources))
+    .raw("switches", "[{entries.join(",")}]")
+    .finish()
+}
+
+fn figures(words: Str) -> Map<Text, Int> {
+  var found = Map<Text, Int>()
+  for word in words.words() {
+    (name, some(digits)) = word.cut('=') else continue
+    found[name] = digits.to_int() else panic("{word} has no figure")
+  }
+
+  found
+}
+
+pub fn sketched(sources: Str, segments: Str, switches: Str) -> Network {
+  network.parse(sketched_json(sources, segments, switches)) catch e { panic("{e}") }
+}
+
+// A feeder that branches out from the segment f, with a few loops, and ties to two neighbours that
+// seldom have room for all of it. The file is in no particular order.
+pub fn random_feeder(edit rng: random.Rng) -> Network {
+  names = List.filled_by(2 + rng.below(7), at => "d{at}")
+  owner_count = 1 + rng.below(8)
+  var links: List<Text> = ["north-f", "east-e", "west-w"]
+  for at, name in names {
+    parent = if at == 0 or rng.below(8) == 0 {
+      "f"
+    } else {
+      names[max(rng.below(at), rng.below(at))]
+    }
+
+    links.push("{parent}{if rng.below(8) == 0 { "/" } else { "-" }}{name}")
+  }
+
+  for _ in 0..rng.below(3) {
+    (a, b) = (rng.below(names.size), rng.below(names.size))
+    if a != b {
+      links.push_unique("d{a}{if rng.below(2) == 0 { "/" } else { "-" }}d{b}")
+    }
+  }
+
+  for _ in 0..1 + rng.below(4) {
+    links.push_unique("{["e", "w", "e", "w", "north"][rng.below(5)]}/d{rng.below(names.size)}")
+  }
+
+  var segments = (names + ["f", "e", "w"]).map(name => "{name}={rng.below(5)}")
+  var switches = links.map(link => "{link}:c{rng.below(owner_count)}")
+  rng.shuffle(edit segments)
+  rng.shuffle(edit switches)
+  sources = ["north", "east", "west"].map(name => {
+    if rng.below(10) == 0 { copy name } else { "{name}={rng.below(14)}" }
+  })
+
+  sketched(sources.join(" "), segments.join(" "), switches.join(" "))
+}
+
+// The load of all that the source's power reaches.
+pub fn load_reached(grid: Network, conducts: [Bool], source: Int) -> Int {
+  var total = 0
+  for node, load in grid.loads {
+    if sources_reaching(grid, conducts, node).has(source) { total += load }
+  }
+
+  total
 }
 
 // A slow model of the feed function: spreads each source's power until it gets no further.
