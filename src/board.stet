@@ -238,6 +238,11 @@ pub fn Board.new(take grid: Network, fault: NodeId, is_strict: Bool = false) -> 
 
 pub fn Board.owner(self, switch: SwitchId) -> ControllerId { @grid.switches[switch].controller }
 
+// Whether the switch is still worth commanding, now or once its controller is free.
+pub fn Board.can_move(self, id: SwitchId) -> Bool {
+  not @stuck.has(id) and @contacts[@owner(id)] is :idle | :awaited(_)
+}
+
 // Whether an answer is due from any controller.
 pub fn Board.is_waiting(self) -> Bool {
   claim result == any contact in @contacts { contact is :awaited(_) }

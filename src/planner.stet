@@ -7,6 +7,8 @@ import ./board { Board, Command, is_dead }
 import ./capacity { fits, island_loads }
 import ./feed { Feed, State, feed, known_closed }
 import ./network { ControllerId, Switch, SwitchId }
+import ./splitter
+import ./survey { Survey }
 
 // Closing the switch would take power from a node that surely has it to one that surely hasn't.
 pub spec fn would_restore(board: Board, switch: Switch) -> Bool {
@@ -54,7 +56,19 @@ pub fn proposals(board: Board) -> List<Command> {
 
   is_opening = board.contacts.any(contact => contact is :awaited(Command { to: :open, .. }))
   wanted = if opens.is_empty() and not is_opening { restoring_closes(board, states) } else { opens }
-  (held_back + wanted).filter(command => board.contacts[board.owner(command.switch)] is :idle)
+  splits = if opens.is_empty() { splitting_opens(board) } else { [] }
+  (held_back + wanted + splits).filter(
+    command => board.contacts[board.owner(command.switch)] is :idle
+  )
+}
+
+// Any answer that's due could make a split needless, so this waits for them all.
+fn splitting_opens(board: Board) -> List<Command> {
+  claim every command in result { has_not_failed(board, command) }
+
+  if board.is_waiting() or not board.grid.has_capacities() { return [] }
+  switch = splitter.next_open(board.grid, Survey(board)) else return []
+  [Command { switch, to: :open }]
 }
 
 // The sequence that the drill would follow if every command succeeded before the next was sent.
@@ -83,10 +97,6 @@ fn permit_first(edit board: Board) -> Command? {
   none
 }
 
-fn can_move(board: Board, id: SwitchId) -> Bool {
-  not board.stuck.has(id) and board.contacts[board.owner(id)] is :idle | :awaited(_)
-}
-
 // The fault's zone is all that can't be parted from it, so it grows past a switch that's stuck or
 // out of reach. These are the opens around its edge, apart from any that would cut off power.
 fn isolating_opens(board: Board, states: [State], barred: Set<ControllerId>) -> List<Command> {
@@ -94,7 +104,7 @@ fn isolating_opens(board: Board, states: [State], barred: Set<ControllerId>) -> 
   claim every command in result { has_not_failed(board, command) }
 
   all_opened = List.filled_by(states.size, id => {
-    if can_move(board, id) and not barred.has(board.owner(id)) { State.open } else { states[id] }
+    if board.can_move(id) and not barred.has(board.owner(id)) { State.open } else { states[id] }
   })
 
   zones = feed(board.grid, all_opened)
@@ -141,7 +151,7 @@ fn restoring_closes(board: Board, states: [State]) -> List<Command> {
       }
     }
 
-    if states[id] is not :open or not can_move(board, id) { continue }
+    if states[id] is not :open or not board.can_move(id) { continue }
     is_useful = [(switch.from, switch.to), (switch.to, switch.from)].any(((live, dead)) => {
       not sure.is_dead(live) and possible.is_dead(dead) and not possible.joins(board.fault, dead)
     })

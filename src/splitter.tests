@@ -1,0 +1,126 @@
+import random
+import sim
+import ./board { Board, Command }
+import ./drill { Controllers, Timing }
+import ./field { Conduct, FakeControllers, Field, Switchgear }
+import ./planner
+import ./samples { faulted, sketched }
+
+// The commands that are sent after a fault on f, when some switches have trouble.
+fn commands_sent(grid: Network, troubles: [(Str, Conduct)] = []) -> Text {
+  var board = faulted(grid, "f"), sent = List<Text>()
+  conducts = grid.switches.map(switch => {
+    troubles.first_where(((name, _)) => name == switch.name).map(((_, conduct)) => conduct)
+      else :prompt
+  })
+
+  with Field = Switchgear(board), Controllers = FakeControllers(conducts) {
+    always(
+      () => Field.is_safe(),
+      () => {
+        drill.run(edit board, Timing { timeout: 2s, grace: 5s }, event => {
+          if event is :sent(command) { sent.push(command.describe(grid)) }
+        })
+      },
+    )
+  }
+
+  sent.join(", ")
+}
+
+test "a part grows in the file's order, past a segment that's too large" {
+  grid = sketched(
+    "east=400",
+    "f=0 a=100 big=500 mid=200 small=150 tiny=40",
+    "a-small:N a-mid:N a-big:N mid-tiny:N east/a:E",
+  )
+  expect commands_sent(grid) == "open a-small, open a-big, close east/a"
+}
+
+test "a part is cut from a loop at both ends" {
+  grid = sketched("east=2", "f=0 a=1 b=1 c=1", "a-b:N b-c:N c-a:N east/a:E")
+  expect commands_sent(grid) == "open b-c, open c-a, close east/a"
+}
+
+// East has room for a, b and c.
+fn commands_on_a_line(conduct: Conduct) -> Text {
+  grid = sketched("east=3", "f=0 a=1 b=1 c=1 d=1", "a-b:P b-c:P c-d:Q east/a:E")
+  commands_sent(grid, [("c-d", conduct)])
+}
+
+test commands_on_a_line {
+  :prompt => "open c-d, close east/a"
+  :stuck  => "open c-d, open b-c, close east/a"
+  :silent => "open c-d, open b-c, close east/a"
+  :crash  => "open c-d, open b-c, close east/a"
+  :late   => "open c-d, open b-c, close east/a, close b-c"
+}
+
+test "no part takes in a switch that may yet open, though it would fit" {
+  grid = sketched("east=3", "f=0 a=1 b=1 c=1", "a-b:P b-c:Q east/a:E")
+  var board = faulted(grid, "f")
+  expect board.permit(Command { switch: 1, to: :open })
+  board.record_timeout(1)
+  expect planner.plan(board).map(step => step.describe(grid)) == ["open a-b", "close east/a"]
+}
+
+// Tries every way of setting the switches that can move and have a dead end. Returns whether one
+// of them safely gives power to more segments.
+fn could_restore_more(board: Board, conducts: [Conduct]) -> Bool {
+  grid = board.grid
+  now = List.filled_by(grid.switches.size, id => Field.is_closed(id))
+  fed_now = feeders(grid, now) else panic("the drill has joined two sources")
+  free = List.filled_by(now.size, id => Int(id)).filter(id => {
+    switch = grid.switches[id]
+    conducts[id] is not :stuck and (fed_now[switch.from] is none or fed_now[switch.to] is none)
+  })
+
+  for setting in 0..1 << free.size {
+    var closed = copy now
+    for bit, id in free { closed[id] = ((setting >> bit) & 1) == 1 }
+    fed = feeders(grid, closed) else continue
+    var loads = List.filled(grid.source_count, 0), gainers = List<Int>()
+    for node, feeder in fed {
+      source = feeder else continue
+      loads[source] += grid.loads[node]
+      if fed_now[node] is none { gainers.push(source) }
+    }
+
+    is_within = gainers.all(source => loads[source] <= (grid.capacities[source] else loads[source]))
+    if fed[board.fault] is none and not gainers.is_empty() and is_within { return true }
+  }
+
+  false
+}
+
+// Each node's source, or none if two sources meet.
+fn feeders(grid: Network, closed: [Bool]) -> List<Int?>? {
+  var fed: List<Int?> =
+    List.filled_by(grid.nodes.size, node => if grid.is_source(node) { Int(node) } else { none })
+  loop {
+    before = copy fed
+    for id, switch in grid.switches {
+      if not closed[id] { continue }
+      if fed[switch.from] is none { fed[switch.from] = fed[switch.to] }
+      if fed[switch.to] is none { fed[switch.to] = fed[switch.from] }
+      if fed[switch.from] != fed[switch.to] { return none }
+    }
+
+    if fed == before { return fed }
+  }
+}
+
+test "if every controller answers in time, no more switching could restore another segment" (
+  seed: u32,
+) {
+  var rng = random.new(seed)
+  for _ in 0..3 {
+    var board = faulted(samples.random_feeder(edit rng), "f")
+    conducts = field.random_conducts(edit rng, board.grid, [:stuck])
+    lags = List.filled_by(20, _ => u8(rng.below(10)))
+    with Field = Switchgear(board), Controllers = FakeControllers(conducts, lags) {
+      drill.run(edit board, Timing { timeout: 2s, grace: 5s }, _ => {})
+      expect Field.is_safe() and not could_restore_more(board, conducts)
+    }
+  }
+}
