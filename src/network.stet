@@ -27,12 +27,17 @@ pub data Switch {
   position: Position,  // Where it stood when the fault happened.
 }
 
+pub fn Switch.other_end(self, node: NodeId) -> NodeId {
+  if node == @from { @to } else { @from }
+}
+
 // A node is a source or a segment. The sources come first.
 pub type Network {
   pub readonly nodes: List<Name>,
   pub readonly source_count: Size,
   pub readonly switches: List<Switch>,
   pub readonly controllers: List<Name>,
+  pub readonly switches_at: List<List<SwitchId>>,  // For each node.
   pub readonly has_loads: Bool,
 
   // For each node. A source's load is 0, and so is every load if the file gives none.
@@ -187,15 +192,27 @@ fn connect(file: NetworkFile) -> Network {
     switches.push(Switch { name: entry.name, from, to, controller, position: entry.position })
   }
 
+  switches_at = switches_by_node(nodes.size, switches)
   Network {
     nodes,
     source_count: file.sources.size,
     switches,
     controllers,
+    switches_at,
     has_loads: file.loads is not none,
     loads: read_loads(file),
     capacities: read_capacities(file),
   }
+}
+
+fn switches_by_node(node_count: Size, switches: [Switch]) -> List<List<SwitchId>> {
+  var by_node = List.filled(node_count, List<SwitchId>())
+  for id, switch in switches {
+    by_node[switch.from].push(id)
+    by_node[switch.to].push(id)
+  }
+
+  by_node
 }
 
 fn read_loads(file: NetworkFile) -> List<Kilowatts> {

@@ -1,6 +1,7 @@
 // Chooses where to split a dead area that's too much for any one source.
 import ./capacity { island_loads }
 import ./feed { State, feed }
+import ./halving { first_halving }
 import ./network { Network, NodeId, SwitchId }
 import ./survey { Survey }
 
@@ -9,7 +10,7 @@ import ./survey { Survey }
 pub fn next_open(grid: Network, survey: Survey) -> SwitchId? {
   if survey.offers.any(offer => survey.takes_whole_area(offer)) { return none }
 
-  edge_of_first_part(grid, survey).first()
+  first_halving(grid, survey) else edge_of_first_part(grid, survey).first()
 }
 
 // Grows a part from the first close that can take anything, and returns the closed switches around

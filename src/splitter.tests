@@ -1,8 +1,10 @@
 import random
 import sim
 import ./board { Board, Command }
+import ./choosing { Scene }
 import ./drill { Controllers, Timing }
 import ./field { Conduct, FakeControllers, Field, Switchgear }
+import ./network { Position }
 import ./planner
 import ./samples { faulted, sketched }
 
@@ -42,6 +44,23 @@ test "a part is cut from a loop at both ends" {
   expect commands_sent(grid) == "open b-c, open c-a, close east/a"
 }
 
+// A line of four segments, whose switches are listed from the far end.
+fn commands_between(sources: Str, more_switches: Str) -> Text {
+  commands_sent(
+    sketched(sources, "f=0 a=1 b=1 c=1 d=1", "c-d:N b-c:N a-b:N east/a:E {more_switches}")
+  )
+}
+
+test commands_between {
+  "east=2 west=2", "west/d:W"       => "open b-c, close east/a, close west/d"
+  "east=2 west=3", "west/d:W"       => "open b-c, close east/a, close west/d"
+  "east=3 west=3", "west/d:W"       => "open c-d, close east/a, close west/d"
+  "east=3 west=2", "west/c:W"       => "open b-c, close east/a, close west/c"
+  "east=3 west=2", "west/a:W"       => "open c-d, close east/a"
+  "east=2 west=2", "east/d:W"       => "open b-c, close east/a"
+  "east=2 west=2", "west/d:W d-a:N" => "open b-c, open d-a, close east/a, close west/d"
+}
+
 // East has room for a, b and c.
 fn commands_on_a_line(conduct: Conduct) -> Text {
   grid = sketched("east=3", "f=0 a=1 b=1 c=1 d=1", "a-b:P b-c:P c-d:Q east/a:E")
@@ -62,6 +81,32 @@ test "no part takes in a switch that may yet open, though it would fit" {
   expect board.permit(Command { switch: 1, to: :open })
   board.record_timeout(1)
   expect planner.plan(board).map(step => step.describe(grid)) == ["open a-b", "close east/a"]
+}
+
+test "each command after the isolation is the slow model's" (seed: u32) {
+  var rng = random.new(seed)
+  for _ in 0..10 {
+    var board = faulted(samples.random_feeder(edit rng), "f")
+    grid = board.grid
+    conducts = field.random_conducts(edit rng, grid, [:stuck])
+    loop {
+      closed = board.tracked.map(state => state is :closed)
+      stuck = List.filled_by(closed.size, id => board.stuck.has(id))
+      scene = Scene { grid, fault: board.fault, closed, stuck }
+      chosen = planner.proposals(board)
+        .first_where(command => board.would_permit(command))
+        .map(command => copy command)
+      if scene.is_isolated() { expect chosen == scene.next_command() }
+
+      sent = chosen else break
+      expect board.permit(sent)
+      stays: Position = if closed[sent.switch] { :closed } else { :open }
+      board.record_answer(
+        board.owner(sent.switch),
+        if conducts[sent.switch] is :stuck { stays } else { sent.to },
+      )
+    }
+  }
 }
 
 // Tries every way of setting the switches that can move and have a dead end. Returns whether one

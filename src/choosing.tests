@@ -1,0 +1,108 @@
+// A slow model of which command comes next once the fault is isolated, in the ticket's own words.
+// It's for a drill in which every command has been answered.
+import ./board { Command }
+import ./network { Network }
+
+pub data Scene { grid: Network, fault: Int, closed: List<Bool>, stuck: List<Bool> }
+
+data Close { switch: Int, source: Int, segment: Int }
+
+pub fn Scene.is_isolated(self) -> Bool { @area(@fault) == @block(@fault) }
+
+pub fn Scene.next_command(self) -> Command? {
+  closes = @closes()
+  if closes.first_where(close => @fits(@area(close.segment), close)) is some(close) {
+    return Command { switch: close.switch, to: :closed }
+  }
+
+  if @switch_ids().first_where(id => @halves_an_area(id, closes)) is some(switch) {
+    return Command { switch, to: :open }
+  }
+
+  close = try closes.first_where(each => @fits(@block(each.segment), each))
+  var part = @block(close.segment)
+  while @node_ids().first_where(node => @can_add(part, node, close)) is some(node) {
+    part = part.union(@block(node))
+  }
+
+  edge = @switch_ids().filter(id => {
+    @closed[id] and part.has(@grid.switches[id].from) != part.has(@grid.switches[id].to)
+  })
+
+  Command { switch: edge[0], to: :open }
+}
+
+fn Scene.halves_an_area(self, id: Int, closes: [Close]) -> Bool {
+  if not @closed[id] or not @can_move(id) { return false }
+  near = @reach(@grid.switches[id].from, other => @closed[other] and other != id)
+  far = @reach(@grid.switches[id].to, other => @closed[other] and other != id)
+  not near.has_any(far) and closes.any(a => {
+    near.has(a.segment) and @fits(near, a) and closes.any(b => {
+      far.has(b.segment) and @fits(far, b) and a.source != b.source
+    })
+  })
+}
+
+fn Scene.can_add(self, part: Set<Int>, node: Int, close: Close) -> Bool {
+  adjoins = @switch_ids().any(id => {
+    switch = @grid.switches[id]
+    @closed[id]
+      and ((switch.from == node and part.has(switch.to))
+        or (switch.to == node and part.has(switch.from)))
+  })
+
+  adjoins and not part.has(node) and @fits(part.union(@block(node)), close)
+}
+
+// Those from a live node to a dead and healthy segment, with the breakers first.
+fn Scene.closes(self) -> List<Close> {
+  var closes = List<Close>()
+  for wants_breaker in [true, false] {
+    for id, switch in @grid.switches {
+      if @closed[id] or not @can_move(id) or @grid.is_breaker(switch) != wants_breaker { continue }
+      for (live, segment) in [(switch.from, switch.to), (switch.to, switch.from)] {
+        source = @source_of(live) else continue
+        if @source_of(segment) is none and not @area(segment).has(@fault) {
+          closes.push(Close { switch: id, source, segment })
+        }
+      }
+    }
+  }
+
+  closes
+}
+
+fn Scene.can_move(self, id: Int) -> Bool { not @stuck[id] }
+
+fn Scene.fits(self, segments: Set<Int>, close: Close) -> Bool {
+  capacity = @grid.capacities[close.source] else return true
+  segments.union(@area(close.source)).keys().sum(node => Int(@grid.loads[node])) <= capacity
+}
+
+fn Scene.source_of(self, node: Int) -> Int? {
+  @area(node).keys().first_where(each => @grid.is_source(each))
+}
+
+fn Scene.area(self, node: Int) -> Set<Int> { @reach(node, id => @closed[id]) }
+
+// All that can't be parted from the node.
+fn Scene.block(self, node: Int) -> Set<Int> {
+  @reach(node, id => @closed[id] and not @can_move(id))
+}
+
+fn Scene.reach(self, node: Int, conducts: fn(Int) -> Bool) -> Set<Int> {
+  links = @switch_ids()
+    .filter(id => conducts(id))
+    .map(id => { (Int(@grid.switches[id].from), Int(@grid.switches[id].to)) })
+
+  var reached = Set.of([node])
+  while links.first_where(((a, b)) => reached.has(a) != reached.has(b)) is some((a, b)) {
+    reached.extend([a, b])
+  }
+
+  reached
+}
+
+fn Scene.switch_ids(self) -> List<Int> { List.filled_by(@grid.switches.size, id => Int(id)) }
+
+fn Scene.node_ids(self) -> List<Int> { List.filled_by(@grid.nodes.size, node => Int(node)) }
