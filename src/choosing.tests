@@ -3,11 +3,13 @@
 import ./board { Command }
 import ./network { Network }
 
-pub data Scene { grid: Network, fault: Int, closed: List<Bool>, stuck: List<Bool> }
+pub data Scene { grid: Network, fault: Int, is_strict: Bool, closed: List<Bool>, stuck: List<Bool> }
 
 data Close { switch: Int, source: Int, segment: Int }
 
-pub fn Scene.is_isolated(self) -> Bool { @area(@fault) == @block(@fault) }
+pub fn Scene.is_isolating(self, command: Command?) -> Bool {
+  command is some(Command { switch, to: :open }) and @area(@fault).has(@grid.switches[switch].from)
+}
 
 pub fn Scene.next_command(self) -> Command? {
   closes = @closes()
@@ -72,7 +74,16 @@ fn Scene.closes(self) -> List<Close> {
   closes
 }
 
-fn Scene.can_move(self, id: Int) -> Bool { not @stuck[id] }
+fn Scene.can_move(self, id: Int) -> Bool {
+  not @stuck[id] and not (@is_strict and @timeout_joins_sources(@grid.switches[id].controller))
+}
+
+fn Scene.timeout_joins_sources(self, controller: Int) -> Bool {
+  @node_ids()[..@grid.source_count].any(source => {
+    joined = @reach(source, id => @closed[id] or @grid.switches[id].controller == controller)
+    joined.count(node => @grid.is_source(node)) > 1
+  })
+}
 
 fn Scene.fits(self, segments: Set<Int>, close: Close) -> Bool {
   capacity = @grid.capacities[close.source] else return true

@@ -7,7 +7,7 @@ import ./board { Board, Command, is_dead }
 import ./capacity { fits, island_loads }
 import ./feed { Feed, State, feed, known_closed }
 import ./network { ControllerId, Switch, SwitchId }
-import ./splitter
+import ./splitter { best_split }
 import ./survey { Survey }
 
 // Closing the switch would take power from a node that surely has it to one that surely hasn't.
@@ -67,8 +67,18 @@ fn splitting_opens(board: Board) -> List<Command> {
   claim every command in result { has_not_failed(board, command) }
 
   if board.is_waiting() or not board.grid.has_capacities() { return [] }
-  switch = splitter.next_open(board.grid, Survey(board)) else return []
-  [Command { switch, to: :open }]
+  var survey = Survey(board)
+  if best_split(board.grid, survey).first() is some(switch) {
+    return [Command { switch, to: :open }]
+  }
+
+  if survey.barred.is_empty() { return [] }
+
+  // If a strict drill is holding back the only split, its opens go on the list to be reported.
+  survey.can_move = List.filled_by(survey.states.size, id => board.can_move(id))
+  best_split(board.grid, survey)
+    .filter(switch => survey.barred.has(board.owner(switch)))
+    .map(switch => Command { switch, to: :open })
 }
 
 // The sequence that the drill would follow if every command succeeded before the next was sent.

@@ -5,12 +5,13 @@ import ./halving { first_halving }
 import ./network { Network, NodeId, SwitchId }
 import ./survey { Survey }
 
-// The switch to open next. There's none if a whole area can be picked up, or if no split would
-// help.
-pub fn next_open(grid: Network, survey: Survey) -> SwitchId? {
-  if survey.offers.any(offer => survey.takes_whole_area(offer)) { return none }
+// The switches that the best split needs opened, in order. There are none if a whole area can be
+// picked up, or if no split would help.
+pub fn best_split(grid: Network, survey: Survey) -> List<SwitchId> {
+  if survey.offers.any(offer => survey.takes_whole_area(offer)) { return [] }
+  if first_halving(grid, survey) is some(switch) { return [switch] }
 
-  first_halving(grid, survey) else edge_of_first_part(grid, survey).first()
+  edge_of_first_part(grid, survey)
 }
 
 // Grows a part from the first close that can take anything, and returns the closed switches around

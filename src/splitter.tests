@@ -83,20 +83,38 @@ test "no part takes in a switch that may yet open, though it would fit" {
   expect planner.plan(board).map(step => step.describe(grid)) == ["open a-b", "close east/a"]
 }
 
+// Q also has a tie between two live sources.
+fn strict_line(switches: Str) -> Board {
+  grid = sketched("east=3 west", "f=0 a=1 b=1 c=1 d=1", "{switches} east/a:E east/west:Q")
+  faulted(grid, "f", is_strict: true)
+}
+
+test "a strict drill splits around a controller that it can't command" {
+  board = strict_line("a-b:P b-c:P c-d:Q")
+  expect planner.plan(board).map(step => step.describe(board.grid)) == ["open b-c", "close east/a"]
+}
+
+test "a strict drill reports the split that it holds back, and opens nothing else for it" {
+  // The part would be a, b and c, which needs both b-d and c-d opened.
+  board = strict_line("b-d:P a-b:Q a-c:Q c-d:Q")
+  expect planner.plan(board).is_empty()
+  expect planner.proposals(board).map(step => step.describe(board.grid)) == ["open c-d"]
+}
+
 test "each command after the isolation is the slow model's" (seed: u32) {
   var rng = random.new(seed)
   for _ in 0..10 {
-    var board = faulted(samples.random_feeder(edit rng), "f")
+    var board = faulted(samples.random_feeder(edit rng), "f", is_strict: rng.below(3) == 0)
     grid = board.grid
     conducts = field.random_conducts(edit rng, grid, [:stuck])
     loop {
       closed = board.tracked.map(state => state is :closed)
       stuck = List.filled_by(closed.size, id => board.stuck.has(id))
-      scene = Scene { grid, fault: board.fault, closed, stuck }
+      scene = Scene { grid, fault: board.fault, is_strict: board.is_strict, closed, stuck }
       chosen = planner.proposals(board)
         .first_where(command => board.would_permit(command))
         .map(command => copy command)
-      if scene.is_isolated() { expect chosen == scene.next_command() }
+      if not scene.is_isolating(chosen) { expect chosen == scene.next_command() }
 
       sent = chosen else break
       expect board.permit(sent)

@@ -1,8 +1,9 @@
 // The dead areas, and the closes that lead into them, at a time when no answer is due.
+import graph
 import ./board { Board, Command }
 import ./capacity { island_loads }
 import ./feed { Feed, State, feed, known_closed }
-import ./network { NodeId, SwitchId }
+import ./network { ControllerId, Network, NodeId, SwitchId }
 
 // A close that could be sent, if what's behind it fitted.
 pub data Offer {
@@ -16,9 +17,10 @@ pub data Survey {
   states: List<State>,
   areas: Feed,
   area_loads: List<Int>,
-  can_move: List<Bool>,     // For each switch.
-  offers: List<Offer>,      // In the order that closes are tried.
-  unsettled: List<NodeId>,  // An end of each switch that may yet open.
+  barred: Set<ControllerId>,  // Those that a strict drill can't command.
+  can_move: List<Bool>,       // For each switch.
+  offers: List<Offer>,        // In the order that closes are tried.
+  unsettled: List<NodeId>,    // An end of each switch that may yet open.
 }
 
 pub fn Survey.new(board: Board) -> Survey {
@@ -27,7 +29,9 @@ pub fn Survey.new(board: Board) -> Survey {
   areas = feed(grid, states)
   area_loads = island_loads(grid, areas)
   sure = feed(grid, known_closed(states))
-  can_move = List.filled_by(states.size, id => board.can_move(id))
+  barred = if board.is_strict { find_barred(grid, states, areas) } else { Set() }
+  can_move =
+    List.filled_by(states.size, id => board.can_move(id) and not barred.has(board.owner(id)))
 
   var offers = List<Offer>()
   for id, switch in grid.switches {
@@ -47,7 +51,7 @@ pub fn Survey.new(board: Board) -> Survey {
     grid.switches[switch].from
   })
 
-  Survey { states, areas, area_loads, can_move, offers, unsettled }
+  Survey { states, areas, area_loads, barred, can_move, offers, unsettled }
 }
 
 // Whether the node's island has no switch that may yet open, and so may be given power.
@@ -57,4 +61,27 @@ pub fn Survey.is_settled(self, islands: Feed, node: NodeId) -> Bool {
 
 pub fn Survey.takes_whole_area(self, offer: Offer) -> Bool {
   @area_loads[@areas.island(offer.segment)] <= offer.spare and @is_settled(@areas, offer.segment)
+}
+
+// The controllers whose open switches would join two sources, were they all unknown. The interlock
+// decides that, but it would go over the whole network for each one.
+pub fn find_barred(grid: Network, states: [State], areas: Feed) -> Set<ControllerId> {
+  // Each controller has its own numbers for the islands, so that only its own switches join them.
+  var numbers = Map<(ControllerId, NodeId), Size>(), sets = graph.UnionFind.new()
+  for id, switch in grid.switches {
+    if states[id] is not :open { continue }
+    from = copy numbers.get_or_insert((switch.controller, areas.island(switch.from)), numbers.size)
+    to = copy numbers.get_or_insert((switch.controller, areas.island(switch.to)), numbers.size)
+    _ = sets.union(from, to)
+  }
+
+  var live_sets = Set<Size>(), barred = Set<ControllerId>()
+  for (controller, island), number in numbers {
+    if areas.is_dead(island) { continue }
+    set = sets.find(number)
+    if live_sets.has(set) { barred.add(controller) }
+    live_sets.add(set)
+  }
+
+  barred
 }
