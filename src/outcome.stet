@@ -1,13 +1,14 @@
 // What each segment is left with when the drill ends.
 import ./board { Board, is_dead, opening_joins_nothing }
 import ./feed { State, are_joined, feed, known_closed }
+import ./shortfall { unlimited_closes }
 
 pub type Supply =
   | fed
   | unconfirmed  // It may have power, but only through a switch whose state is unknown.
   | dark(Cause)
 
-pub type Cause = faulted | not_isolated | no_safe_route
+pub type Cause = faulted | not_isolated | no_capacity | no_safe_route
 
 // The supply of each node.
 pub fn supplies(board: Board) -> List<Supply> {
@@ -31,6 +32,7 @@ pub fn supplies(board: Board) -> List<Supply> {
   sure = feed(board.grid, known_closed(states))
   tracked = feed(board.grid, board.tracked)
   possible = feed(board.grid, states)
+  unlimited = feed(board.grid, but_for_capacities(board))
   proof opening_joins_nothing(board.grid, board.tracked, known_closed(states))
   List.filled_by(board.grid.nodes.size, node => {
     if not sure.is_dead(node) {
@@ -41,10 +43,24 @@ pub fn supplies(board: Board) -> List<Supply> {
       :dark(:faulted)
     } else if possible.joins(board.fault, node) {
       :dark(:not_isolated)
+    } else if not unlimited.is_dead(node) {
+      :dark(:no_capacity)
     } else {
       :dark(:no_safe_route)
     }
   })
+}
+
+// The states that the drill could go on to reach, if no source had a limit.
+fn but_for_capacities(board: Board) -> List<State> {
+  claim result.size == board.tracked.size
+
+  var states = board.tracked
+  if board.grid.has_capacities() {
+    for id in unlimited_closes(board) { states[id] = :closed }
+  }
+
+  states
 }
 
 // Whether every segment but the faulted one is known to have power.

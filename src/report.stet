@@ -74,6 +74,7 @@ fn amount(figure: Figure) -> Text {
 table explain(cause: Cause) -> Str {
   :faulted       => "faulted"
   :not_isolated  => "not known to be isolated from the fault"
+  :no_capacity   => "not enough spare capacity"
   :no_safe_route => "no source could safely be switched to it"
 }
 

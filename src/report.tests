@@ -42,6 +42,7 @@ test "the closing lists every segment that isn't known to be fed" {
   supplies[3] = :dark(:no_safe_route)
   supplies[4] = :dark(:faulted)
   supplies[5] = :dark(:not_isolated)
+  supplies[6] = :dark(:no_capacity)
   supplies[10] = :unconfirmed
   expect closing(town(), supplies) == """
 
@@ -49,6 +50,7 @@ test "the closing lists every segment that isn't known to be fed" {
       n1: no source could safely be switched to it
       n2: faulted
       n3: not known to be isolated from the fault
+      n4: not enough spare capacity
 
     May be dark, since their power depends on an unknown switch
       w2

@@ -135,7 +135,7 @@ pub fn sketched(sources: Str, segments: Str, switches: Str) -> Network {
 
 // A feeder that branches out from the segment f, with a few loops, and ties to two neighbours that
 // seldom have room for all of it. The file is in no particular order.
-pub fn random_feeder(edit rng: random.Rng) -> Network {
+pub fn random_feeder(edit rng: random.Rng, has_capacities: Bool = true) -> Network {
   names = List.filled_by(2 + rng.below(7), at => "d{at}")
   owner_count = 1 + rng.below(8)
   var links: List<Text> = ["north-f", "east-e", "west-w"]
@@ -165,7 +165,7 @@ pub fn random_feeder(edit rng: random.Rng) -> Network {
   rng.shuffle(edit segments)
   rng.shuffle(edit switches)
   sources = ["north", "east", "west"].map(name => {
-    if rng.below(10) == 0 { copy name } else { "{name}={rng.below(14)}" }
+    if not has_capacities or rng.below(10) == 0 { copy name } else { "{name}={rng.below(14)}" }
   })
 
   sketched(sources.join(" "), segments.join(" "), switches.join(" "))

@@ -1,0 +1,76 @@
+// Works out which dark segments only lack capacity.
+import ./board { Board }
+import ./feed { State, feed }
+import ./network { ControllerId, Network, NodeId, SwitchId }
+import ./survey { Survey, find_barred }
+
+// The closes that the drill would go on to make if no source had a limit. This follows the power
+// outward, since planning afresh for each would be slow after a split with thousands of opens.
+pub fn unlimited_closes(board: Board) -> List<SwitchId> {
+  grid = board.grid
+  survey = Survey(board)
+  tracked = feed(grid, board.tracked)
+  var states = copy survey.states, barred = survey.barred, closes = List<SwitchId>()
+  var taken_areas = Set<Size>(), is_reached = List.filled(grid.nodes.size, false)
+  var waiting =
+    Heap.of(survey.offers.map(offer => close_into(grid, offer.switch, offer.segment)), goes_first)
+  var last_owner: ControllerId? = none
+  while waiting.pop(goes_first) is some(Close { switch, segment, .. }) {
+    area = survey.areas.island(segment)
+    if taken_areas.has(area) or not survey.is_settled(tracked, segment) { continue }
+
+    // A controller's own closes never bar it, but another's may.
+    owner = board.owner(switch)
+    if board.is_strict and last_owner != owner {
+      barred = find_barred(grid, states, feed(grid, states))
+    }
+
+    last_owner = owner
+    if barred.has(owner) { continue }
+
+    closes.push(switch)
+    states[switch] = :closed
+    taken_areas.add(area)
+    for (onward, far) in open_switches_reached(grid, survey.states, segment, edit is_reached) {
+      if board.can_move(onward)
+          and survey.areas.is_dead(far)
+          and not survey.areas.joins(board.fault, far) {
+        waiting.push(close_into(grid, onward, far), goes_first)
+      }
+    }
+  }
+
+  closes
+}
+
+data Close { is_tie: Bool, switch: SwitchId, segment: NodeId }
+
+fn close_into(grid: Network, switch: SwitchId, segment: NodeId) -> Close {
+  Close { is_tie: not grid.is_breaker(grid.switches[switch]), switch, segment }
+}
+
+fn goes_first(a: Close, b: Close) -> Bool { (a.is_tie, a.switch) < (b.is_tie, b.switch) }
+
+// Marks all that closed switches surely join to `start`, and returns each open switch that leads
+// from there, with its far end.
+fn open_switches_reached(
+  grid: Network,
+  states: [State],
+  start: NodeId,
+  edit is_reached: [Bool],
+) -> List<(SwitchId, NodeId)> {
+  var found = List<(SwitchId, NodeId)>(), stack: List<NodeId> = [start]
+  while stack.pop() is some(node) {
+    if replace(edit is_reached[node], true) { continue }
+    for id in grid.switches_at[node] {
+      far = grid.switches[id].other_end(node)
+      match states[id] {
+        :closed => stack.push(far)
+        :open => found.push((id, far))
+        :unknown => {}
+      }
+    }
+  }
+
+  found
+}
