@@ -406,3 +406,174 @@ test "a segment that may be dark counts for its source, and as without power" wi
       """)
   })
 }
+
+fn expect_report(file: [u8], command: Str, expected: CommandResult) {
+  with_drill(() => {
+    scenarios.write_file("net.json", file)
+    expect run_command(command) == expected
+  })
+}
+
+test "an area goes to the first source that has room for it" with scenarios {
+  file = samples.loaded_town_json(`"east": 1199, "west": 1000`)
+  stdout = """
+    Fault on n2. Protection tripped north-breaker.
+
+    Plan
+      North: open n1-n2
+      North: open n2-n3
+      North: close north-breaker
+      West: close west-tie
+
+    Left dark
+      n2: faulted
+
+    Load
+      north: 100 kW
+      east: 500 of 1199 kW
+      west: 1000 of 1000 kW
+
+    Without power: 200 kW
+
+    """
+  expect_report(file, "plan net.json --fault n2", CommandResult { stdout })
+}
+
+test "an area that's too much for either neighbour is shared between them" with scenarios {
+  file = samples.split_json
+  stdout = """
+    Fault on n2. Protection tripped north-breaker.
+
+    Plan
+      North: open n1-n2
+      North: open n2-n3
+      North: close north-breaker
+      North: open n3-n4
+      East: close east-tie
+      West: close west-tie
+
+    Left dark
+      n2: faulted
+
+    Load
+      north: 100 of 1500 kW
+      east: 800 of 1200 kW
+      west: 900 of 900 kW
+
+    Without power: 200 kW
+
+    """
+  expect_report(file, "plan net.json --fault n2", CommandResult { stdout })
+}
+
+test "a source takes the part that it has room for" with scenarios {
+  file = samples.sketched_json(
+    "north=1200 east=1000",
+    "n1=50 n2=100 big=500 mid=200 small=150 tiny=40 spur=10 e1=600",
+    """
+      north-breaker=north-n1:North n1-n2:North n1-spur:North n2-small:North n2-mid:North
+      n2-big:North mid-tiny:North east-breaker=east-e1:East east-tie=e1/n2:East
+      """,
+  )
+  stdout = """
+    Fault on n1. Protection tripped north-breaker.
+
+    Plan
+      North: open n1-n2
+      North: open n1-spur
+      North: open n2-small
+      North: open n2-big
+      East: close east-tie
+
+    Left dark
+      n1: faulted
+      big: not enough spare capacity
+      small: not enough spare capacity
+      spur: no source could safely be switched to it
+
+    Load
+      north: 0 of 1200 kW
+      east: 940 of 1000 kW
+
+    Without power: 710 kW
+
+    """
+  expect_report(file, "plan net.json --fault n1", CommandResult { exit_code: 1, stdout })
+}
+
+test "a source that's full or overloaded takes no more" with scenarios {
+  file = samples.sketched_json(
+    "north=800 east=700 west=650",
+    "n1=100 a=200 b=250 c=0 e1=300 w1=700",
+    """
+      north-breaker=north-n1:North n1-a:North n1-b:North n1-c:North west-breaker=west-w1:West
+      c-tie=w1/c:West east-breaker=east-e1:East a-tie=e1/a:East b-tie=e1/b:East
+      """,
+  )
+  stdout = """
+    Fault on n1. Protection tripped north-breaker.
+
+    Plan
+      North: open n1-a
+      North: open n1-b
+      North: open n1-c
+      East: close a-tie
+
+    Left dark
+      n1: faulted
+      b: not enough spare capacity
+      c: not enough spare capacity
+
+    Load
+      north: 0 of 800 kW
+      east: 500 of 700 kW
+      west: 700 of 650 kW, OVERLOADED
+
+    Without power: 350 kW
+
+    """
+  expect_report(file, "plan net.json --fault n1", CommandResult { exit_code: 1, stdout })
+}
+
+test "a drill with nothing to switch still reports the loads" with scenarios {
+  file = samples.sketched_json(
+    "north east=80",
+    "n1=120 e1=80",
+    "north-breaker=north-n1:North east-breaker=east-e1:East",
+  )
+  stdout = """
+    Fault on n1. Protection tripped north-breaker.
+
+    Plan
+      nothing
+
+    Timeline
+
+    Left dark
+      n1: faulted
+
+    Load
+      north: 0 kW
+      east: 80 of 80 kW
+
+    Without power: 120 kW
+
+    """
+  expect_report(file, "run net.json --fault n1", CommandResult { stdout })
+}
+
+// How the example that needs a split ends, when the switch for that split has trouble.
+test "the split meets trouble like any other open" with scenarios {
+  (trouble, exit_code, lines) = each(
+    ("--late", 0, "n2: faulted\n\nLoad"),
+    ("--stuck", 1, "n2: faulted\n  n5: not enough spare capacity\n\nLoad"),
+    ("--silent", 1, "n2: faulted\n  n3: not known to be isolated from the fault\n"),
+    ("--crash", 1, "n2: faulted\n  n3: not known to be isolated from the fault\n"),
+  )
+  with_drill(() => {
+    scenarios.write_file("split.json", samples.split_json)
+    ended = run_command("run split.json --fault n2 {trouble} n3-n4")
+    expect ended.exit_code == exit_code and ending(ended).contains(lines)
+    expect not ended.stdout.contains("HELD BACK")
+  })
+}

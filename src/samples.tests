@@ -7,6 +7,9 @@ import ./network { Network, Position }
 // north - n1 - n2 - n3 - n4, with a tie from east's feeder to n3, and one from west's to n4.
 pub const town_json: [u8] = embed "../examples/town.json"
 
+// The town with one more segment, and neighbours that have to share what's beyond n2.
+pub const split_json: [u8] = embed "../examples/split.json"
+
 pub fn town() -> Network {
   network.parse(town_json) catch e { panic("{e}") }
 }
@@ -95,12 +98,14 @@ pub fn wired(source_count: Int, wires: [Wire], closed: [Int] = []) -> Network {
 
 // A network in a few words. "east=900 west" has a source with a capacity and one without, and
 // "a=100 b=50" has the segments and their loads. In "east-a:E a/b:N", the switch east-a is closed
-// and is E's, and a/b is open and is N's.
+// and is E's, and a/b is open and is N's. "tie=a/b:N" gives that switch a name of its own.
 pub fn sketched_json(sources: Str, segments: Str, switches: Str) -> Text {
   entries = switches.words().map(word => {
-    (name, some(controller)) = word.cut(':') else panic("{word} has no controller")
-    is_open = name.has('/')
-    ends = name.split(if is_open { '/' } else { '-' }).list()
+    (start, some(controller)) = word.cut(':') else panic("{word} has no controller")
+    name = start.cut('=').0
+    link = start.cut('=').1 else name
+    is_open = link.has('/')
+    ends = link.split(if is_open { '/' } else { '-' }).list()
     json.object()
       .put("name", copy name)
       .put("from", copy ends[0])
