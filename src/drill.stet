@@ -3,6 +3,7 @@ import ./board { Board, Command }
 import ./feed { joined_sources, state_at }
 import ./network { ControllerId, NodeId, Position }
 import ./planner
+import ./splitter { Foresight }
 
 // An answer only ever follows a command, and nothing follows an exit.
 pub type News = answered(ControllerId, Position) | exited(ControllerId)
@@ -52,10 +53,11 @@ pub fn run(edit board: Board, timing: Timing, record: fn(Event)) {
   // When the drill last listened. Silence is judged by this and not by the clock, since answers may
   // have come while the drill was printing or planning.
   var heard_at = Clock.monotonic()
+  var foresight = Foresight()
   loop {
     invariant board.follows_from(old board)
 
-    step = send_next(edit board)
+    step = send_next(edit board, edit foresight)
     if step is some(:sent(command)) {
       deadlines[board.owner(command.switch)] = Clock.monotonic() + timing.timeout
     }
@@ -89,7 +91,7 @@ pub fn run(edit board: Board, timing: Timing, record: fn(Event)) {
 }
 
 // Sends the best command that the interlock permits, unless it finds that controller gone.
-fn send_next(edit board: Board) -> Event? {
+fn send_next(edit board: Board, edit foresight: Foresight) -> Event? {
   claim before Controllers.send(controller, command) {
     last Board.permit(_, command) returned true
       and last Controllers.is_running(controller) returned true
@@ -111,7 +113,7 @@ fn send_next(edit board: Board) -> Event? {
 
   claim if result is none and not board.is_waiting() { planner.has_nothing_left_to_try(board) }
 
-  proposals = planner.proposals(board)
+  proposals = planner.proposals_with(board, edit foresight)
   for at, command in proposals {
     invariant identical(board, old board)
     invariant every refused in proposals[..at] { not board.may_send(refused) }

@@ -1,4 +1,4 @@
-// Chooses what to switch next. It keeps no state, so it adapts to whatever the board now shows.
+// Chooses what to switch next. Each choice depends only on what the board now shows, so it adapts.
 // It only proposes, and the board's interlock decides.
 //
 // A drill ends because each switch moves at most twice. It's only opened while it's dead, closing
@@ -7,7 +7,7 @@ import ./board { Board, Command, is_dead }
 import ./capacity { fits, island_loads }
 import ./feed { Feed, State, feed, known_closed }
 import ./network { ControllerId, Switch, SwitchId }
-import ./splitter { best_split }
+import ./splitter { Foresight, best_split }
 import ./survey { Survey }
 
 // Closing the switch would take power from a node that surely has it to one that surely hasn't.
@@ -32,9 +32,20 @@ pub spec fn has_not_failed(board: Board, command: Command) -> Bool {
 
 // The commands that are worth sending now, best first. Sending one may rule out the others.
 pub fn proposals(board: Board) -> List<Command> {
+  var foresight = Foresight()
+  proposals_with(board, edit foresight)
+}
+
+// The same best choice, which is quicker for a caller that keeps `foresight` between calls.
+pub fn proposals_with(board: Board, edit foresight: Foresight) -> List<Command> {
   claim every command in result { has_not_failed(board, command) }
   claim if not board.is_waiting() and every command in result { not board.may_send(command) } {
     has_nothing_left_to_try(board)
+  }
+
+  if foresight.next_open(board) is some(switch) {
+    open = Command { switch, to: :open }
+    if board.can_move(switch) and board.would_permit(open) { return [open] }
   }
 
   states = board.states()
@@ -56,22 +67,20 @@ pub fn proposals(board: Board) -> List<Command> {
 
   is_opening = board.contacts.any(contact => contact is :awaited(Command { to: :open, .. }))
   wanted = if opens.is_empty() and not is_opening { restoring_closes(board, states) } else { opens }
-  splits = if opens.is_empty() { splitting_opens(board) } else { [] }
+  splits = if opens.is_empty() { splitting_opens(board, edit foresight) } else { [] }
   (held_back + wanted + splits).filter(
     command => board.contacts[board.owner(command.switch)] is :idle
   )
 }
 
 // Any answer that's due could make a split needless, so this waits for them all.
-fn splitting_opens(board: Board) -> List<Command> {
+fn splitting_opens(board: Board, edit foresight: Foresight) -> List<Command> {
   claim every command in result { has_not_failed(board, command) }
 
   if board.is_waiting() or not board.grid.has_capacities() { return [] }
   var survey = Survey(board)
-  if best_split(board.grid, survey).first() is some(switch) {
-    return [Command { switch, to: :open }]
-  }
-
+  foresight = Foresight.of(board, survey, best_split(board.grid, survey))
+  if foresight.next_open(board) is some(switch) { return [Command { switch, to: :open }] }
   if survey.barred.is_empty() { return [] }
 
   // If a strict drill is holding back the only split, its opens go on the list to be reported.
@@ -88,8 +97,8 @@ pub fn plan(take board: Board) -> List<Command> { rehearse(edit board) }
 pub fn rehearse(edit board: Board) -> List<Command> {
   claim board.follows_from(old board)
 
-  var sequence = List<Command>()
-  while permit_first(edit board) is some(command) {
+  var sequence = List<Command>(), foresight = Foresight()
+  while permit_first(edit board, edit foresight) is some(command) {
     invariant board.follows_from(old board)
 
     board.record_answer(board.owner(command.switch), command.to)
@@ -99,8 +108,8 @@ pub fn rehearse(edit board: Board) -> List<Command> {
   sequence
 }
 
-fn permit_first(edit board: Board) -> Command? {
-  for command in proposals(board) {
+fn permit_first(edit board: Board, edit foresight: Foresight) -> Command? {
+  for command in proposals_with(board, edit foresight) {
     if board.permit(command) { return command }
   }
 

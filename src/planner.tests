@@ -67,10 +67,7 @@ test "a strict drill works around an open that it has to hold back" {
 
   var board = faulted(grid, "n4", is_strict: true)
   expect described(board) == "open s1, open s3, close s0, close s4"
-  while permit_first(edit board) is some(sent) {
-    board.record_answer(board.owner(sent.switch), sent.to)
-  }
-
+  _ = rehearse(edit board)
   expect proposals(board) == [Command { switch: 2, to: :open }]
 }
 

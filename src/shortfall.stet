@@ -9,7 +9,6 @@ import ./survey { Survey, find_barred }
 pub fn unlimited_closes(board: Board) -> List<SwitchId> {
   grid = board.grid
   survey = Survey(board)
-  tracked = feed(grid, board.tracked)
   var states = copy survey.states, barred = survey.barred, closes = List<SwitchId>()
   var taken_areas = Set<Size>(), is_reached = List.filled(grid.nodes.size, false)
   var waiting =
@@ -17,7 +16,7 @@ pub fn unlimited_closes(board: Board) -> List<SwitchId> {
   var last_owner: ControllerId? = none
   while waiting.pop(goes_first) is some(Close { switch, segment, .. }) {
     area = survey.areas.island(segment)
-    if taken_areas.has(area) or not survey.is_settled(tracked, segment) { continue }
+    if taken_areas.has(area) or not survey.is_settled(survey.tracked, segment) { continue }
 
     // A controller's own closes never bar it, but another's may.
     owner = board.owner(switch)

@@ -1,4 +1,5 @@
 // Chooses where to split a dead area that's too much for any one source.
+import ./board { Board, Contact }
 import ./capacity { island_loads }
 import ./feed { State, feed }
 import ./halving { first_halving }
@@ -8,10 +9,60 @@ import ./survey { Survey }
 // The switches that the best split needs opened, in order. There are none if a whole area can be
 // picked up, or if no split would help.
 pub fn best_split(grid: Network, survey: Survey) -> List<SwitchId> {
-  if survey.offers.any(offer => survey.takes_whole_area(offer)) { return [] }
+  if survey.has_area_that_fits() { return [] }
   if first_halving(grid, survey) is some(switch) { return [switch] }
 
   edge_of_first_part(grid, survey)
+}
+
+// A part's edge can have thousands of switches, and choosing afresh for each would find the same
+// part every time. This keeps the opens that are sure to come next, for as long as each succeeds
+// and nothing else happens.
+pub type Foresight {
+  opens: List<SwitchId> = [],  // The next one is last.
+
+  // How the board has to look for that one.
+  tracked: List<State> = [],
+  contacts: List<Contact> = [],
+  stuck_count: Size = 0,
+}
+
+pub fn Foresight.new() -> Foresight { Foresight {} }
+
+// Foresees the start of `split`, which is the best for this board and its survey.
+pub fn Foresight.of(board: Board, survey: Survey, split: [SwitchId]) -> Foresight {
+  // Once opens have made a better choice possible, more of them can't undo that. So if the last
+  // open of a run is still the best choice, all those before it were too.
+  var length = min(1, split.size)
+  while length < split.size {
+    longer = min(2 * length, split.size)
+    later = Survey(board, opened: split[..longer - 1])
+    if later.barred != survey.barred
+        or later.has_area_that_fits()
+        or first_halving(board.grid, later) is not none {
+      break
+    }
+
+    length = longer
+  }
+
+  Foresight {
+    opens: split[..length].reversed(),
+    tracked: board.tracked,
+    contacts: board.contacts,
+    stuck_count: board.stuck.size,
+  }
+}
+
+// Takes the next open, if the board is as it was foreseen.
+pub fn Foresight.next_open(edit self, board: Board) -> SwitchId? {
+  if board.tracked != @tracked or board.contacts != @contacts or board.stuck.size != @stuck_count {
+    return none
+  }
+
+  switch = try @opens.pop()
+  @tracked[switch] = :open
+  switch
 }
 
 // Grows a part from the first close that can take anything, and returns the closed switches around

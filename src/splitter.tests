@@ -111,9 +111,7 @@ test "each command after the isolation is the slow model's" (seed: u32) {
       closed = board.tracked.map(state => state is :closed)
       stuck = List.filled_by(closed.size, id => board.stuck.has(id))
       scene = Scene { grid, fault: board.fault, is_strict: board.is_strict, closed, stuck }
-      chosen = planner.proposals(board)
-        .first_where(command => board.would_permit(command))
-        .map(command => copy command)
+      chosen = first_permitted(board, planner.proposals(board))
       if not scene.is_isolating(chosen) { expect chosen == scene.next_command() }
 
       sent = chosen else break
@@ -125,6 +123,50 @@ test "each command after the isolation is the slow model's" (seed: u32) {
       )
     }
   }
+}
+
+test "a long run of opens stops as soon as there's something better to do" {
+  // East can only take the hub. West has a tie to one spur, which it can take once that's parted.
+  spurs = List.filled_by(9, at => "s{at}")
+  tied = each(0..9)
+  grid = sketched(
+    "east=1 west=1",
+    "f=0 hub=1 {spurs.map(spur => "{spur}=1").join(" ")}",
+    "{spurs.map(spur => "hub-{spur}:N").join(" ")} east/hub:E west/s{tied}:W",
+  )
+  var expected = spurs.map(spur => "open hub-{spur}") + ["close east/hub"]
+  expected.insert(if tied == 8 { 10 } else { tied + 1 }, "close west/s{tied}")
+  expect commands_sent(grid) == expected.join(", ")
+}
+
+test "whatever happens between two choices, foresight doesn't change the second" (seed: u32) {
+  var rng = random.new(seed)
+  for _ in 0..20 {
+    var board = faulted(samples.random_feeder(edit rng), "f", is_strict: rng.below(3) == 0)
+    var foresight = Foresight()
+    for _ in 0..30 {
+      chosen = first_permitted(board, planner.proposals_with(board, edit foresight))
+      expect chosen == first_permitted(board, planner.proposals(board))
+      if chosen is some(command) { expect board.permit(command) }
+
+      for controller in 0..board.contacts.size {
+        luck = rng.below(20)
+        match board.contacts[controller] {
+          :awaited(_) if luck < 2 => board.record_timeout(controller)
+          :silent(_) if luck < 15 => {}
+          :awaited(command) | :silent(command) => {
+            stays: Position = if command.to is :open { :closed } else { :open }
+            board.record_answer(controller, if luck == 19 { stays } else { command.to })
+          }
+          else => if rng.below(100) == 0 { board.record_exit(controller) }
+        }
+      }
+    }
+  }
+}
+
+fn first_permitted(board: Board, commands: [Command]) -> Command? {
+  commands.first_where(command => board.would_permit(command)).map(command => copy command)
 }
 
 // Tries every way of setting the switches that can move and have a dead end. Returns whether one

@@ -17,15 +17,22 @@ pub data Survey {
   states: List<State>,
   areas: Feed,
   area_loads: List<Int>,
+  tracked: Feed,              // Where power could really flow, which an area may overstate.
   barred: Set<ControllerId>,  // Those that a strict drill can't command.
   can_move: List<Bool>,       // For each switch.
   offers: List<Offer>,        // In the order that closes are tried.
   unsettled: List<NodeId>,    // An end of each switch that may yet open.
 }
 
-pub fn Survey.new(board: Board) -> Survey {
+// The board as it would be once the switches in `opened` had been opened.
+pub fn Survey.new(board: Board, opened: [SwitchId] = []) -> Survey {
   grid = board.grid
-  states = board.states()
+  var states = board.states(), tracked = copy board.tracked
+  for id in opened {
+    states[id] = :open
+    tracked[id] = :open
+  }
+
   areas = feed(grid, states)
   area_loads = island_loads(grid, areas)
   sure = feed(grid, known_closed(states))
@@ -51,7 +58,16 @@ pub fn Survey.new(board: Board) -> Survey {
     grid.switches[switch].from
   })
 
-  Survey { states, areas, area_loads, barred, can_move, offers, unsettled }
+  Survey {
+    states,
+    areas,
+    area_loads,
+    tracked: feed(grid, tracked),
+    barred,
+    can_move,
+    offers,
+    unsettled,
+  }
 }
 
 // Whether the node's island has no switch that may yet open, and so may be given power.
@@ -59,8 +75,11 @@ pub fn Survey.is_settled(self, islands: Feed, node: NodeId) -> Bool {
   not @unsettled.any(end => islands.joins(end, node))
 }
 
-pub fn Survey.takes_whole_area(self, offer: Offer) -> Bool {
-  @area_loads[@areas.island(offer.segment)] <= offer.spare and @is_settled(@areas, offer.segment)
+pub fn Survey.has_area_that_fits(self) -> Bool {
+  @offers.any(offer => {
+    @area_loads[@areas.island(offer.segment)] <= offer.spare
+      and @is_settled(@tracked, offer.segment)
+  })
 }
 
 // The controllers whose open switches would join two sources, were they all unknown. The interlock
