@@ -1,7 +1,7 @@
 // The control room's board: what's known about each switch while the fault is on the network.
 part proofs/board
 
-import ./capacity { fits, has_room_to_close, island_loads }
+import ./capacity { has_room_to_close, load_of, load_on, room_to_close }
 import ./feed { State, are_joined, feed, is_division, is_rising, known_closed, state_at }
 import ./network { ControllerId, Network, NodeId, Position, Switch, SwitchId }
 
@@ -54,6 +54,26 @@ pub spec fn is_fed_once_at_most(grid: Network, states: [State], node: Int) -> Bo
   }
 }
 
+// The states once protection has tripped.
+pub spec fn starting_states(grid: Network, tripped: [SwitchId]) -> [State] {
+  range_list(0, grid.switches.size).map(id => {
+    if tripped.any(each => each == id) { State.open } else { file_states(grid)[id] }
+  })
+}
+
+// Each source is within its capacity, or else feeds only what it started with.
+pub spec fn overloads_nothing(grid: Network, tripped: [SwitchId], states: [State]) -> Bool {
+  every source, capacity in grid.capacities {
+    if capacity is some(limit) and load_on(grid, states, source) > limit {
+      every node in 0..grid.nodes.size {
+        if are_joined(grid, states, source, node) {
+          are_joined(grid, starting_states(grid, tripped), source, node)
+        }
+      }
+    }
+  }
+}
+
 pub type Board {
   pub readonly grid: Network,
   pub readonly fault: NodeId,
@@ -86,6 +106,8 @@ pub type Board {
   // No segment is fed from two sources, and the fault is fed from none.
   claim has_one_source_at_most(@grid, @tracked)
   claim is_dead(@grid, @tracked, @fault)
+
+  claim overloads_nothing(@grid, @tripped, @tracked)
 
   claim if @is_strict {
     has_one_source_at_most(@grid, if_nobody_answers(@grid, @tracked, @contacts))
@@ -128,13 +150,16 @@ pub spec fn Board.is_possible(self, real: [State]) -> Bool {
   }
 }
 
-// However the switches really stand, no segment has two sources, and the fault has none.
+// However the switches really stand, no segment has two sources, the fault has none, and the drill
+// has overloaded no source.
 pub proof fn the_real_network_is_safe(board: Board, real: [State]) {
   require board.is_possible(real)
   claim has_one_source_at_most(board.grid, real) and is_dead(board.grid, real, board.fault)
+  claim overloads_nothing(board.grid, board.tripped, real)
 
   // The board counts each unknown switch as closed, so the real switches can only join less.
   opening_joins_nothing(board.grid, board.tracked, real)
+  opening_overloads_nothing(board.grid, board.tripped, board.tracked, real)
 }
 
 // Whenever a controller carries out its command, every segment that really has power keeps it,
@@ -232,6 +257,7 @@ pub fn Board.new(take grid: Network, fault: NodeId, is_strict: Bool = false) -> 
   }
 
   proof the_trip_cuts_off_just_the_feeder(grid, fault, tracked)
+  prove tracked == starting_states(grid, tripped)
   contacts = List.filled(grid.controllers.size, Contact.idle)
   Board { grid, fault, is_strict, tripped, tracked, contacts }
 }
@@ -361,6 +387,7 @@ pub fn Board.permit(edit self, command: Command) -> Bool {
   spec worst = if_nobody_answers(@grid, @tracked, @contacts.with_item_at(owner, :awaited(command)))
   spec sure = known_closed(@tracked)
   proof closing_joins_only_its_ends(@grid, @tracked, command.switch)
+  proof a_command_overloads_nothing(self, command)
   @tracked[command.switch] = :unknown
   @contacts[owner] = :awaited(command)
   proof opening_joins_nothing(@grid, worst, if_nobody_answers(@grid, @tracked, @contacts))
@@ -428,7 +455,7 @@ fn Board.is_safe_to_close(self, id: SwitchId) -> Bool {
     and found.sources(switch.from).size + found.sources(switch.to).size <= 1
     and not found.joins(@fault, switch.from)
     and not found.joins(@fault, switch.to)
-    and (not @grid.has_capacities() or fits(@grid, found, island_loads(@grid, found), switch))
+    and room_to_close(@grid, states)[id]
 }
 
 fn Board.meets_unanswered_open(self, id: SwitchId) -> Bool {
@@ -461,6 +488,12 @@ pub fn Board.record_answer(edit self, controller: ControllerId, position: Positi
 
   command = @contacts[controller].unanswered() else panic("an answer follows a command")
   spec worst = if_nobody_answers(@grid, @tracked, @contacts)
+  proof opening_overloads_nothing(
+    @grid,
+    @tripped,
+    @tracked,
+    @tracked.with_item_at(command.switch, state_at(position)),
+  )
   @tracked[command.switch] = state_at(position)
   @contacts[controller] = :idle
   if position != command.to { @stuck.add(command.switch) }

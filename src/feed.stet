@@ -28,7 +28,7 @@ pub spec fn are_joined(grid: Network, states: [State], a: Int, b: Int) -> Bool {
 }
 
 // An island is a group of nodes that may be joined. It's numbered by one of them.
-pub type Feed { islands: List<Size>, sources_by_island: List<List<NodeId>> }
+pub type Feed { pub readonly islands: List<Size>, sources_by_island: List<List<NodeId>> }
   claim every island in @islands { island < @sources_by_island.size }
 
 pub fn Feed.island(self, node: NodeId) -> Size { @islands[node] }

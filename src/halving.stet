@@ -5,6 +5,8 @@ import ./survey { Offer, Survey }
 // The first switch in the file that parts a dead area in two, where each half would fit by a close
 // of its own, from two different sources.
 pub fn first_halving(grid: Network, survey: Survey) -> SwitchId? {
+  claim if result is some(id) { survey.can_move.get(id) == true }
+
   var takers = List.filled(grid.nodes.size, Takers {})
   for offer in survey.offers { takers[offer.segment].add(offer) }
 

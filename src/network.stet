@@ -66,10 +66,6 @@ pub fn Network.is_breaker(self, switch: Switch) -> Bool {
 
 pub fn Network.has_capacities(self) -> Bool { @capacities.any(capacity => capacity is not none) }
 
-pub fn Network.can_carry(self, source: NodeId, load: Int) -> Bool {
-  if @capacities[source] is some(limit) { load <= limit } else { true }
-}
-
 pub fn Network.find_segment(self, name: Str) -> NodeId? {
   claim if result is some(node) { @source_count <= node < @nodes.size and @nodes[node] == name }
 

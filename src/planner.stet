@@ -4,7 +4,7 @@
 // A drill ends because each switch moves at most twice. It's only opened while it's dead, closing
 // it makes it live for good, and one that fails isn't tried again.
 import ./board { Board, Command, is_dead }
-import ./capacity { fits, island_loads }
+import ./capacity { room_to_close }
 import ./feed { Feed, State, feed, known_closed }
 import ./network { ControllerId, Switch, SwitchId }
 import ./splitter { Foresight, best_split }
@@ -79,8 +79,12 @@ fn splitting_opens(board: Board, edit foresight: Foresight) -> List<Command> {
 
   if board.is_waiting() or not board.grid.has_capacities() { return [] }
   var survey = Survey(board)
-  foresight = Foresight.of(board, survey, best_split(board.grid, survey))
-  if foresight.next_open(board) is some(switch) { return [Command { switch, to: :open }] }
+  split = best_split(board.grid, survey)
+  if split.first() is some(switch) {
+    foresight = Foresight.after_first(board, survey, split)
+    return [Command { switch, to: :open }]
+  }
+
   if survey.barred.is_empty() { return [] }
 
   // If a strict drill is holding back the only split, its opens go on the list to be reported.
@@ -156,6 +160,7 @@ fn restoring_closes(board: Board, states: [State]) -> List<Command> {
 
   possible = feed(board.grid, states)
   sure = feed(board.grid, known_closed(states))
+  has_room = room_to_close(board.grid, states)
 
   var breakers = List<Command>(), ties = List<Command>()
   for id, switch in board.grid.switches {
@@ -170,7 +175,7 @@ fn restoring_closes(board: Board, states: [State]) -> List<Command> {
       }
     }
 
-    if states[id] is not :open or not board.can_move(id) { continue }
+    if states[id] is not :open or not board.can_move(id) or not has_room[id] { continue }
     is_useful = [(switch.from, switch.to), (switch.to, switch.from)].any(((live, dead)) => {
       not sure.is_dead(live) and possible.is_dead(dead) and not possible.joins(board.fault, dead)
     })
@@ -181,14 +186,7 @@ fn restoring_closes(board: Board, states: [State]) -> List<Command> {
     closes.push(Command { switch: id, to: :closed })
   }
 
-  without_overtaking(board, possible, that_fit(board, possible, breakers + ties))
-}
-
-fn that_fit(board: Board, possible: Feed, take closes: List<Command>) -> List<Command> {
-  if not board.grid.has_capacities() { return closes }
-
-  totals = island_loads(board.grid, possible)
-  closes.filter(close => fits(board.grid, possible, totals, board.grid.switches[close.switch]))
+  without_overtaking(board, possible, breakers + ties)
 }
 
 // A close that's only waiting for its controller to be free keeps its turn, so this leaves out any

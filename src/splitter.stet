@@ -9,6 +9,8 @@ import ./survey { Survey }
 // The switches that the best split needs opened, in order. There are none if a whole area can be
 // picked up, or if no split would help.
 pub fn best_split(grid: Network, survey: Survey) -> List<SwitchId> {
+  claim every id in result { survey.can_move.get(id) == true }
+
   if survey.has_area_that_fits() { return [] }
   if first_halving(grid, survey) is some(switch) { return [switch] }
 
@@ -29,11 +31,13 @@ pub type Foresight {
 
 pub fn Foresight.new() -> Foresight { Foresight {} }
 
-// Foresees the start of `split`, which is the best for this board and its survey.
-pub fn Foresight.of(board: Board, survey: Survey, split: [SwitchId]) -> Foresight {
+// Foresees what follows the first open of `split`, which is the best for this board and its survey.
+pub fn Foresight.after_first(board: Board, survey: Survey, split: [SwitchId]) -> Foresight {
+  require not split.is_empty()
+
   // Once opens have made a better choice possible, more of them can't undo that. So if the last
   // open of a run is still the best choice, all those before it were too.
-  var length = min(1, split.size)
+  var length = 1
   while length < split.size {
     longer = min(2 * length, split.size)
     later = Survey(board, opened: split[..longer - 1])
@@ -46,9 +50,11 @@ pub fn Foresight.of(board: Board, survey: Survey, split: [SwitchId]) -> Foresigh
     length = longer
   }
 
+  var tracked = board.tracked
+  tracked[split[0]] = :open
   Foresight {
-    opens: split[..length].reversed(),
-    tracked: board.tracked,
+    opens: split[1..length].reversed(),
+    tracked,
     contacts: board.contacts,
     stuck_count: board.stuck.size,
   }
@@ -68,6 +74,8 @@ pub fn Foresight.next_open(edit self, board: Board) -> SwitchId? {
 // Grows a part from the first close that can take anything, and returns the closed switches around
 // it. It grows by blocks, which are the groups of segments that can't be parted.
 fn edge_of_first_part(grid: Network, survey: Survey) -> List<SwitchId> {
+  claim every id in result { survey.can_move.get(id) == true }
+
   states = survey.states
   blocks = feed(grid, List.filled_by(states.size, id => if survey.can_move[id] {
     State.open
@@ -82,6 +90,8 @@ fn edge_of_first_part(grid: Network, survey: Survey) -> List<SwitchId> {
 
   var closed = List<SwitchId>(), adjoining = List.filled(grid.nodes.size, List<NodeId>())
   for id, switch in grid.switches {
+    invariant every each in closed { each < states.size and states[each] is :closed }
+
     if states[id] is not :closed or not survey.areas.joins(first.segment, switch.from) { continue }
     closed.push(id)
     adjoining[blocks.island(switch.from)].push(switch.to)

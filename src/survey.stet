@@ -26,6 +26,11 @@ pub data Survey {
 
 // The board as it would be once the switches in `opened` had been opened.
 pub fn Survey.new(board: Board, opened: [SwitchId] = []) -> Survey {
+  claim result.states.size == board.tracked.size and result.can_move.size == board.tracked.size
+  claim every id, can_move in result.can_move {
+    if can_move { not board.stuck.has(id) }
+  }
+
   grid = board.grid
   var states = board.states(), tracked = copy board.tracked
   for id in opened {

@@ -122,3 +122,108 @@ proof fn opening_a_dead_switch_cuts_nothing(
 
   closing_joins_only_its_ends(grid, after, id)
 }
+
+// If all that's joined to `node` was joined to `a` or `b`, it has no more load than those two had.
+proof fn load_is_covered(
+  grid: Network,
+  before: [State],
+  a: Int,
+  b: Int,
+  after: [State],
+  node: Int,
+) {
+  require every each in 0..grid.nodes.size {
+    if are_joined(grid, after, node, each) {
+      are_joined(grid, before, a, each) or are_joined(grid, before, b, each)
+    }
+  }
+
+  claim load_on(grid, after, node) <= load_on(grid, before, a) + load_on(grid, before, b)
+}
+
+proof fn less_has_no_more_load(grid: Network, before: [State], after: [State], node: Int) {
+  require every each in 0..grid.nodes.size {
+    if are_joined(grid, after, node, each) { are_joined(grid, before, node, each) }
+  }
+
+  claim load_on(grid, after, node) <= load_on(grid, before, node)
+}
+
+proof fn opening_overloads_nothing(
+  grid: Network,
+  tripped: [SwitchId],
+  before: [State],
+  after: [State],
+) {
+  require conducts_no_more(after, before), overloads_nothing(grid, tripped, before)
+  claim overloads_nothing(grid, tripped, after)
+
+  opening_joins_nothing(grid, before, after)
+  prove every source in 0..grid.source_count {
+    load_on(grid, after, source) <= load_on(grid, before, source)
+  } by {
+    less_has_no_more_load(grid, before, after, source)
+  }
+}
+
+// `wider` are the states by which the switch was found to have room.
+proof fn closing_with_room_overloads_nothing(
+  grid: Network,
+  tripped: [SwitchId],
+  wider: [State],
+  before: [State],
+  id: Int,
+) {
+  require before.size == grid.switches.size, 0 <= id < before.size, conducts_no_more(before, wider)
+  require overloads_nothing(grid, tripped, before),
+    has_room_to_close(grid, wider, grid.switches[id])
+  claim overloads_nothing(grid, tripped, before.with_item_at(id, :unknown))
+
+  after = before.with_item_at(id, :unknown)
+  switch = grid.switches[id]
+  opening_joins_nothing(grid, wider, before)
+  closing_joins_only_its_ends(grid, before, id)
+  prove every source in 0..grid.source_count {
+    if touches(grid, before, id, source) {
+      load_on(grid, after, source)
+        <= load_on(grid, wider, switch.from) + load_on(grid, wider, switch.to)
+    }
+  } by {
+    if touches(grid, before, id, source) {
+      load_is_covered(grid, wider, switch.from, switch.to, after, source)
+    }
+  }
+
+  prove every source in 0..grid.source_count {
+    if not touches(grid, before, id, source) {
+      load_on(grid, after, source) <= load_on(grid, before, source)
+    }
+  } by {
+    if not touches(grid, before, id, source) { less_has_no_more_load(grid, before, after, source) }
+  }
+}
+
+proof fn a_command_overloads_nothing(board: Board, command: Command) {
+  require board.may_send(command)
+  claim overloads_nothing(
+    board.grid,
+    board.tripped,
+    board.tracked.with_item_at(command.switch, :unknown),
+  )
+
+  match command.to {
+    :open => opening_overloads_nothing(
+      board.grid,
+      board.tripped,
+      board.tracked,
+      board.tracked.with_item_at(command.switch, :unknown),
+    )
+    :closed => closing_with_room_overloads_nothing(
+      board.grid,
+      board.tripped,
+      board.states(),
+      board.tracked,
+      command.switch,
+    )
+  }
+}
