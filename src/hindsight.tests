@@ -124,3 +124,33 @@ pub fn Ending.missed(self) -> List<Int> {
   within_reach = @spread(routes, node => sure[node])
   List.filled_by(sure.size, node => Int(node)).filter(node => within_reach[node] and not sure[node])
 }
+
+// The dead segments next to a live one that could still have been picked up within its source's
+// capacity, along with all that can't be parted from them.
+pub fn Ending.missed_within_capacity(self) -> List<Int> {
+  ids = List.filled_by(@grid.switches.size, id => Int(id))
+  sure = @powered(@surely_closed)
+  maybe_fed = @powered(@maybe_closed)
+  with_fault = @spread(@maybe_closed, node => node == @fault)
+  cant_open = ids.map(id => @maybe_closed[id] and not @can_move[id])
+  var missed = List<Int>()
+  for id, switch in @grid.switches {
+    for (live, dead) in [(switch.from, switch.to), (switch.to, switch.from)] {
+      if not @can_move[id] or not sure[live] or with_fault[live] or maybe_fed[dead] { continue }
+      [source] = samples.sources_reaching(@grid, @maybe_closed, live) else continue
+      block = @spread(cant_open, node => node == dead)
+      if block[@fault]
+          or ids.any(each => @may_yet_open[each] and block[@grid.switches[each].from]) {
+        continue
+      }
+
+      load = samples.load_reached(@grid, @maybe_closed, source)
+        + List
+          .filled_by(block.size, node => if block[node] { Int(@grid.loads[node]) } else { 0 })
+          .sum()
+      if load <= (@grid.capacities[source] else load) { missed.push(dead) }
+    }
+  }
+
+  missed
+}

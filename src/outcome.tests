@@ -1,3 +1,4 @@
+import random
 import sim
 import ./drill { Controllers, Event, Timing }
 import ./field { Conduct, FakeControllers, Field, Switchgear }
@@ -237,5 +238,41 @@ test "the same holds in the town, for every fault and every trouble with one swi
         :prompt
       }))
     }
+  }
+}
+
+test "whatever goes wrong with a split, the drill does what it still can, and its figures are true" (
+  seed: u32,
+) {
+  var rng = random.new(seed)
+  for _ in 0..10 {
+    var board = faulted(samples.random_feeder(edit rng), "f", is_strict: rng.below(4) == 0)
+    grid = board.grid
+    conducts = field.random_conducts(edit rng, grid, Conduct.all)
+    var controllers = FakeControllers(conducts, List.filled_by(20, _ => u8(rng.below(10))))
+    with Field = Switchgear(board) {
+      with Controllers = edit controllers { run_safely(edit board) }
+      ending = Ending(grid, board.fault, board.is_strict, conducts, controllers)
+      if grid.has_capacities() { expect ending.missed_within_capacity() == [] }
+
+      figures = tally(board, supplies(board))
+      closed = List.filled_by(grid.switches.size, id => Field.is_closed(id))
+      var dark_load = grid.loads.sum(load => Int(load))
+      for source, figure in figures.by_source {
+        load = samples.load_reached(grid, closed, source)
+        expect_to_cover(figure, load)
+        dark_load -= load
+      }
+
+      expect_to_cover(figures.without_power, dark_load)
+    }
+  }
+}
+
+fn expect_to_cover(figure: Figure, real_load: Int) {
+  if figure.is_upper_limit {
+    expect figure.kilowatts >= real_load
+  } else {
+    expect figure.kilowatts == real_load
   }
 }
