@@ -139,6 +139,17 @@ test "a long run of opens stops as soon as there's something better to do" {
   expect commands_sent(grid) == expected.join(", ")
 }
 
+test "a run of opens also stops once a strict drill can command another controller" {
+  // Q's ties would join west and south, until a is parted from the hub.
+  grid = sketched(
+    "east=1 west=1 south=0",
+    "f=0 hub=1 a=1 b=1 c=1",
+    "west/a:Q south/c:Q east/hub:E hub-a:N hub-c:N a-b:P",
+  )
+  expect planner.plan(faulted(grid, "f", is_strict: true)).map(step => step.describe(grid))
+    == ["open hub-a", "open a-b", "close west/a", "open hub-c", "close east/hub"]
+}
+
 test "whatever happens between two choices, foresight doesn't change the second" (seed: u32) {
   var rng = random.new(seed)
   for _ in 0..20 {
