@@ -6,6 +6,10 @@
 owns both ties to a dead area, `--strict` can't command it until the area is parted. The drill only
 splits for closes that it could send as things stand, so that area stays dark, as it does without loads.
 
+**Does a dead area with thousands of ties have to be quick?** One fault on 20,000 live segments takes
+seconds with a few hundred ties, but 16 s to plan and 40 s to run with 2,000, since each close is planned
+afresh. I took that to be like hundreds of dead feeders, which needn't be.
+
 ## Rules that must always hold
 
 1. No segment is ever fed from two sources, even when a controller times out.
