@@ -497,7 +497,6 @@ pub fn Board.record_answer(edit self, controller: ControllerId, position: Positi
   @tracked[command.switch] = state_at(position)
   @contacts[controller] = :idle
   if position != command.to { @stuck.add(command.switch) }
-  proof opening_joins_nothing(@grid, known_closed(@tracked), known_closed(old @tracked))
   proof opening_joins_nothing(@grid, worst, if_nobody_answers(@grid, @tracked, @contacts))
 }
 

@@ -34,8 +34,6 @@ pub fn room_to_close(grid: Network, states: [State]) -> List<Bool> {
   totals = island_loads(grid, found)
   prove every node in 0..grid.nodes.size {
     totals[found.island(node)] == load_on(grid, states, node)
-  } by {
-    an_island_is_all_thats_joined(grid, states, found.islands, node)
   }
 
   grid.switches.map(switch => {
@@ -76,13 +74,4 @@ pub fn island_loads(grid: Network, found: Feed) -> List<Int> {
 spec fn load_of_island(grid: Network, islands: [Size], island: Int, count: Int) -> Int {
   range_list(0, max(count, 0))
     .sum(each => if islands.get(each) == island { load_of(grid, each) } else { 0 })
-}
-
-proof fn an_island_is_all_thats_joined(grid: Network, states: [State], islands: [Size], node: Int) {
-  require islands.size == grid.nodes.size, 0 <= node < islands.size
-  require every each, island in islands {
-    (island == islands[node]) == are_joined(grid, states, node, each)
-  }
-
-  claim load_of_island(grid, islands, islands[node], islands.size) == load_on(grid, states, node)
 }

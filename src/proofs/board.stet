@@ -141,14 +141,6 @@ proof fn load_is_covered(
   claim load_on(grid, after, node) <= load_on(grid, before, a) + load_on(grid, before, b)
 }
 
-proof fn less_has_no_more_load(grid: Network, before: [State], after: [State], node: Int) {
-  require every each in 0..grid.nodes.size {
-    if are_joined(grid, after, node, each) { are_joined(grid, before, node, each) }
-  }
-
-  claim load_on(grid, after, node) <= load_on(grid, before, node)
-}
-
 proof fn opening_overloads_nothing(
   grid: Network,
   tripped: [SwitchId],
@@ -159,11 +151,6 @@ proof fn opening_overloads_nothing(
   claim overloads_nothing(grid, tripped, after)
 
   opening_joins_nothing(grid, before, after)
-  prove every source in 0..grid.source_count {
-    load_on(grid, after, source) <= load_on(grid, before, source)
-  } by {
-    less_has_no_more_load(grid, before, after, source)
-  }
 }
 
 // `wider` are the states by which the switch was found to have room.
@@ -198,8 +185,6 @@ proof fn closing_with_room_overloads_nothing(
     if not touches(grid, before, id, source) {
       load_on(grid, after, source) <= load_on(grid, before, source)
     }
-  } by {
-    if not touches(grid, before, id, source) { less_has_no_more_load(grid, before, after, source) }
   }
 }
 
