@@ -32,6 +32,11 @@ pub spec fn has_not_failed(board: Board, command: Command) -> Bool {
 
 // The commands that are worth sending now, best first. Sending one may rule out the others.
 pub fn proposals(board: Board) -> List<Command> {
+  claim every command in result { has_not_failed(board, command) }
+  claim if not board.is_waiting() and every command in result { not board.may_send(command) } {
+    has_nothing_left_to_try(board)
+  }
+
   var foresight = Foresight()
   proposals_with(board, edit foresight)
 }
