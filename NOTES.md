@@ -2,13 +2,7 @@
 
 ## Open questions for the owner
 
-**Should `--strict` split an area for a close that it's holding back?** If one controller
-owns both ties to a dead area, `--strict` can't command it until the area is parted. The drill only
-splits for closes that it could send as things stand, so that area stays dark, as it does without loads.
-
-**Does a dead area with thousands of ties have to be quick?** One fault on 20,000 live segments takes
-seconds with a few hundred ties, but 16 s to plan and 40 s to run with 2,000, since each close is planned
-afresh. I took that to be like hundreds of dead feeders, which needn't be.
+None.
 
 ## Rules that must always hold
 
@@ -23,7 +17,8 @@ afresh. I took that to be like hundreds of dead feeders, which needn't be.
 8. No close is sent that could leave its source over capacity, however the unanswered commands turn
    out, and with several controllers working at once.
 9. Without `--strict`, if every controller answers in time, the drill never ends while more switching
-   of dead segments could safely restore another within capacity.
+   of dead segments could safely restore another within capacity, apart from the crews' segments.
+10. A crew's segment has no power at any point in a drill, however the unanswered commands turn out.
 
 ## Other rules
 
@@ -35,11 +30,11 @@ afresh. I took that to be like hundreds of dead feeders, which needn't be.
   restore more.
 - No switch is opened to get around a silent controller's tie. The segments behind it are left alone.
 - A drill with hundreds of feeders dead at once needn't be quick. One fault on 20,000 live segments
-  takes seconds at most.
+  takes seconds at most, unless a dead area has thousands of ties.
 - Only a command moves a switch. So one answer from a silent controller makes all its switches known
   again, and a controller that exits with nothing to answer leaves its switches as it reported them.
-- Every segment but the faulted one counts as healthy, and is picked up even if it was already dead
-  in the file.
+- Every segment but the faulted one counts as healthy. Unless it has a crew, it's picked up even if it
+  was already dead in the file.
 - Breakers are closed before ties, and otherwise switches are tried in the file's order. A close
   whose controller is busy keeps its turn for the segments that it would feed.
 - The printed plan takes one command at a time. Controllers work at once, so even with no trouble the
@@ -62,6 +57,17 @@ afresh. I took that to be like hundreds of dead feeders, which needn't be.
   refused.
 - Sources and segments share one set of names. No name is blank or has control characters.
 
+## Rules for crews
+
+- A crew's segment has to be dead once protection has tripped. A `--crew` on one that still has power is
+  refused, since rules 6 and 10 couldn't both hold.
+- Each crew's segment is isolated as the fault is, and separately, even if no source could reach it. The
+  opens for the fault and for all the crews go together, in the file's order.
+- No close is sent if closed or unknown switches join either of its ends to a crew's segment.
+- A crew's segment is listed as `crew at work` even if an open around it failed or went unanswered.
+- A timeout that makes an open switch beside a crew unknown gets no warning, and `--strict` holds nothing
+  back for it. It's the same beside the fault: that switch had no command, so it hasn't moved.
+
 ## Rules for loads and capacities
 
 - Segments fit a source if they, plus all that it may already feed, come to no more than its capacity.
@@ -71,6 +77,8 @@ afresh. I took that to be like hundreds of dead feeders, which needn't be.
 - A close whose controller is busy also keeps its turn for its source's capacity.
 - A dead area is only split when no answer is due, one open at a time, and only for closes that could
   be sent then. A file with no capacities is never split.
+- So `--strict` doesn't split for a close that it's holding back. If one controller owns both ties to a
+  dead area, that area stays dark, as it does without loads.
 - Segments that can't be parted, because a switch is stuck or its controller is silent, has exited or
   is held back by `--strict`, go together or not at all. The drill splits at other switches instead.
 - Segments that can't be parted from a switch that may yet open are left out of any part.
