@@ -2,7 +2,7 @@
 part proofs/board
 
 import ./capacity { has_room_to_close, load_of, load_on, room_to_close }
-import ./feed { State, are_joined, feed, is_division, is_rising, known_closed, state_at }
+import ./feed { Feed, State, are_joined, feed, is_division, is_rising, known_closed, state_at }
 import ./network { ControllerId, Network, NodeId, Position, Switch, SwitchId }
 
 pub data Command { switch: SwitchId, to: Position }
@@ -78,6 +78,9 @@ pub type Board {
   pub readonly grid: Network,
   pub readonly fault: NodeId,
 
+  // The segments where people are working.
+  pub readonly crews: List<NodeId>,
+
   // Whether to command a controller only if its timing out couldn't put two sources in doubt.
   pub readonly is_strict: Bool,
 
@@ -94,6 +97,7 @@ pub type Board {
   pub readonly stuck: Set<SwitchId> = Set(),
 }
   claim @grid.source_count <= @fault < @grid.nodes.size
+  claim every crew in @crews { @grid.source_count <= crew < @grid.nodes.size }
   claim @tracked.size == @grid.switches.size and @contacts.size == @grid.controllers.size
   claim every controller, contact in @contacts {
     if contact.unanswered() is some(command) {
@@ -103,9 +107,10 @@ pub type Board {
     }
   }
 
-  // No segment is fed from two sources, and the fault is fed from none.
+  // No segment is fed from two sources, and the fault and the crews are fed from none.
   claim has_one_source_at_most(@grid, @tracked)
   claim is_dead(@grid, @tracked, @fault)
+  claim every crew in @crews { is_dead(@grid, @tracked, crew) }
 
   claim overloads_nothing(@grid, @tripped, @tracked)
 
@@ -133,6 +138,7 @@ pub spec fn Board.has_power(self, node: Int) -> Bool {
 pub spec fn Board.follows_from(self, earlier: Board) -> Bool {
   identical(@grid, earlier.grid)
     and @fault == earlier.fault
+    and @crews == earlier.crews
     and @is_strict == earlier.is_strict
     and @tripped == earlier.tripped
     and (every node in 0..@grid.nodes.size {
@@ -150,11 +156,12 @@ pub spec fn Board.is_possible(self, real: [State]) -> Bool {
   }
 }
 
-// However the switches really stand, no segment has two sources, the fault has none, and the drill
-// has overloaded no source.
+// However the switches really stand, no segment has two sources, the fault and the crews have none,
+// and the drill has overloaded no source.
 pub proof fn the_real_network_is_safe(board: Board, real: [State]) {
   require board.is_possible(real)
   claim has_one_source_at_most(board.grid, real) and is_dead(board.grid, real, board.fault)
+  claim every crew in board.crews { is_dead(board.grid, real, crew) }
   claim overloads_nothing(board.grid, board.tripped, real)
 
   // The board counts each unknown switch as closed, so the real switches can only join less.
@@ -194,6 +201,14 @@ pub JoinedSources is Shown {
   }
 }
 
+pub data LiveCrew { segment: Text }
+
+pub LiveCrew is Shown {
+  fn text(self) -> Text {
+    "{@segment} still has power, and the drill never cuts anyone off"
+  }
+}
+
 // The states that the network's file gives.
 pub spec fn file_states(grid: Network) -> [State] {
   grid.switches.map(switch => state_at(switch.position))
@@ -211,13 +226,30 @@ pub spec fn should_trip(grid: Network, fault: Int, switch: Switch) -> Bool {
       or (grid.is_source(switch.to) and is_on_feeder(grid, fault, switch.from)))
 }
 
+// The states that a fault leaves, before any command.
+pub spec fn states_after_trip(grid: Network, fault: Int) -> [State] {
+  grid.switches.map(switch => {
+    if should_trip(grid, fault, switch) { State.open } else { state_at(switch.position) }
+  })
+}
+
 // The board just after the fault, when protection has cut it off from its source.
-pub fn Board.new(take grid: Network, fault: NodeId, is_strict: Bool = false) -> Board {
+pub fn Board.new(
+  take grid: Network,
+  fault: NodeId,
+  is_strict: Bool = false,
+  crews: [NodeId] = [],
+) -> Board {
   proved require grid.source_count <= fault < grid.nodes.size
-  claim fails == not has_one_source_at_most(grid, file_states(grid))
+  proved require every crew in crews { grid.source_count <= crew < grid.nodes.size }
+  claim succeeds
+    == (has_one_source_at_most(grid, file_states(grid))
+      and every crew in crews { is_dead(grid, states_after_trip(grid, fault), crew) })
   claim if succeeds {
     identical(result.grid, grid) and result.fault == fault and result.is_strict == is_strict
   }
+
+  claim if succeeds { result.crews == crews }
 
   claim if succeeds {
     result.stuck.is_empty() and every contact in result.contacts { contact is :idle }
@@ -258,8 +290,24 @@ pub fn Board.new(take grid: Network, fault: NodeId, is_strict: Bool = false) -> 
 
   proof the_trip_cuts_off_just_the_feeder(grid, fault, tracked)
   prove tracked == starting_states(grid, tripped)
+  prove tracked == states_after_trip(grid, fault)
+  power = feed(grid, tracked)
+  if crews.first_where(crew => not power.is_dead(crew)) is some(crew) {
+    fail LiveCrew { segment: grid.nodes[crew] }
+  }
+
   contacts = List.filled(grid.controllers.size, Contact.idle)
-  Board { grid, fault, is_strict, tripped, tracked, contacts }
+  Board { grid, fault, crews, is_strict, tripped, tracked, contacts }
+}
+
+// For each node, whether it shares an island with the fault or with a crew.
+pub fn Board.off_limits(self, found: Feed) -> List<Bool> {
+  require found.islands.size == @grid.nodes.size
+  claim result.size == @grid.nodes.size and every node, is_off_limits in result {
+    is_off_limits == (found.joins(@fault, node) or any crew in @crews { found.joins(crew, node) })
+  }
+
+  found.joined_to([@fault] + @crews)
 }
 
 pub fn Board.owner(self, switch: SwitchId) -> ControllerId { @grid.switches[switch].controller }
@@ -316,9 +364,12 @@ fn if_nobody_answers(grid: Network, tracked: [State], contacts: [Contact]) -> Li
   })
 }
 
-// Switches that are known to be open stand between this node and every source, and the fault.
+// Switches that are known to be open stand between this node and every source, the fault and every
+// crew.
 pub spec fn Board.is_isolated(self, node: Int) -> Bool {
-  is_dead(@grid, @states(), node) and not are_joined(@grid, @states(), @fault, node)
+  is_dead(@grid, @states(), node)
+    and not are_joined(@grid, @states(), @fault, node)
+    and every crew in @crews { not are_joined(@grid, @states(), crew, node) }
 }
 
 // The switch is closed, and can't be carrying power.
@@ -329,13 +380,14 @@ pub spec fn Board.may_open(self, id: Int) -> Bool {
 }
 
 // The switch is open, one end is dead, the other has one source at most, and neither is joined to
-// the fault. That source has the capacity for both.
+// the fault or to a crew. That source has the capacity for both.
 pub spec fn Board.may_close(self, id: Int) -> Bool {
   if not (0 <= id < @tracked.size) { return false }
   switch = @grid.switches[id]
   @states()[id] is :open
     and (is_dead(@grid, @states(), switch.from) or is_dead(@grid, @states(), switch.to))
     and not touches(@grid, @states(), id, @fault)
+    and (every crew in @crews { not touches(@grid, @states(), id, crew) })
     and is_fed_once_at_most(@grid, @states(), switch.from)
     and is_fed_once_at_most(@grid, @states(), switch.to)
     and has_room_to_close(@grid, @states(), switch)
@@ -447,14 +499,15 @@ fn Board.is_safe_to_close(self, id: SwitchId) -> Bool {
   switch = @grid.switches[id]
   states = @states()
   found = feed(@grid, states)
+  off_limits = @off_limits(found)
   proof opening_joins_nothing(@grid, states, @tracked)
   proof closing_joins_only_its_ends(@grid, @tracked, id)
   proof counting_sources(@grid, states, switch.from, found.sources(switch.from))
   proof counting_sources(@grid, states, switch.to, found.sources(switch.to))
   states[id] is :open
     and found.sources(switch.from).size + found.sources(switch.to).size <= 1
-    and not found.joins(@fault, switch.from)
-    and not found.joins(@fault, switch.to)
+    and not off_limits[switch.from]
+    and not off_limits[switch.to]
     and room_to_close(@grid, states)[id]
 }
 
@@ -473,7 +526,9 @@ fn Board.meets_unanswered_open(self, id: SwitchId) -> Bool {
 
 spec fn Board.stays_safe_when_unknown(self, id: Int) -> Bool {
   states = @tracked.with_item_at(id, :unknown)
-  has_one_source_at_most(@grid, states) and is_dead(@grid, states, @fault)
+  has_one_source_at_most(@grid, states)
+    and is_dead(@grid, states, @fault)
+    and every crew in @crews { is_dead(@grid, states, crew) }
 }
 
 // Takes a controller's answer to its command, which is where that switch now stands.

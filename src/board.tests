@@ -108,3 +108,38 @@ test "power isn't sent through a switch that may yet open" {
   board.record_answer(1, :open)
   expect board.permit(Command { switch: 0, to: :closed })
 }
+
+test "a crew is refused just when its segment still has power after the trip" {
+  grid = town()
+  (fault, crew) = (each(3..11), each(3..11))
+
+  // A name's first letter says which feeder it's on.
+  if grid.nodes[crew][0] == grid.nodes[fault][0] {
+    expect Board(grid, fault, crews: [fault, crew]) succeeds
+  } else {
+    expect Board(grid, fault, crews: [fault, crew]) fails LiveCrew { .. }
+  }
+}
+
+test "no tie closes onto a crew, or onto what isn't known to be parted from one" {
+  var board = faulted(town(), "n1", crews: "n4")
+  carry_out(edit board, "n1-n2", :open)
+  expect not board.permit(command("east-tie", :closed))
+  expect board.permit(command("n3-n4", :open))
+  expect not board.permit(command("east-tie", :closed))
+  position = each(Position.all)
+  board.record_answer(north, position)
+  expect not board.permit(command("west-tie", :closed))
+  expect board.permit(command("east-tie", :closed)) == (position is :open)
+}
+
+test "no power is drawn from a feeder that an unknown switch may join to a crew" {
+  grid = samples.sketched("east", "f=0 e=0 a=0 c=0 d=0", "east-e:E e/a:E e/c:Q f-d:Q")
+  var board = faulted(grid, "f", crews: "c")
+  close = Command { switch: 1, to: :closed }
+  expect board.permit(Command { switch: 3, to: :open })
+  board.record_timeout(1)
+  expect not board.permit(close)
+  board.record_answer(1, :open)
+  expect board.permit(close)
+}

@@ -35,6 +35,17 @@ pub fn Feed.island(self, node: NodeId) -> Size { @islands[node] }
 
 pub fn Feed.joins(self, a: NodeId, b: NodeId) -> Bool { @islands[a] == @islands[b] }
 
+// For each node, whether it's joined to any of `nodes`.
+pub fn Feed.joined_to(self, nodes: [NodeId]) -> List<Bool> {
+  claim result.size == @islands.size and every node, is_joined in result {
+    is_joined == any other in nodes { @joins(other, node) }
+  }
+
+  var is_marked = List.filled(@sources_by_island.size, false)
+  for node in nodes { is_marked[@islands[node]] = true }
+  @islands.map(island => is_marked[island])
+}
+
 // The sources that may feed a node, in the network's order.
 pub fn Feed.sources(self, node: NodeId) -> [NodeId] { @sources_by_island[@islands[node]] }
 

@@ -41,9 +41,16 @@ pub fn town_owned_by(owners: [Int]) -> Network {
   network.parse(text) catch e { panic("{e}") }
 }
 
-pub fn faulted(take grid: Network, segment: Str, is_strict: Bool = false) -> Board {
+// `crews` names the segments that have one, as in "n3 n4".
+pub fn faulted(
+  take grid: Network,
+  segment: Str,
+  is_strict: Bool = false,
+  crews: Str = "",
+) -> Board {
   fault = grid.find_segment(segment) else panic("no such segment")
-  Board(grid, fault, is_strict) catch e { panic("{e}") }
+  worked_on = crews.words().map(name => grid.find_segment(name) else panic("no such segment"))
+  Board(grid, fault, is_strict, worked_on) catch e { panic("{e}") }
 }
 
 // The town's controllers.
