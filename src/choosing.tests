@@ -1,17 +1,30 @@
-// A slow model of which command comes next once the fault is isolated, in the ticket's own words.
+// A slow model of which command comes next, in the tickets' own words.
 // It's for a drill in which every command has been answered.
 import ./board { Command }
-import ./network { Network }
+import ./network { Network, NodeId }
 
-pub data Scene { grid: Network, fault: Int, is_strict: Bool, closed: List<Bool>, stuck: List<Bool> }
+pub data Scene {
+  grid: Network,
+  kept_dead: List<NodeId>,  // The fault, and the crews' segments.
+  is_strict: Bool,
+  closed: List<Bool>,
+  stuck: List<Bool>,
+}
 
 data Close { switch: Int, source: Int, segment: Int }
 
 pub fn Scene.is_isolating(self, command: Command?) -> Bool {
-  command is some(Command { switch, to: :open }) and @area(@fault).has(@grid.switches[switch].from)
+  command is some(Command { switch, to: :open }) and @is_off_limits(@grid.switches[switch].from)
 }
 
+fn Scene.is_off_limits(self, node: Int) -> Bool { @kept_dead.any(kept => @area(kept).has(node)) }
+
 pub fn Scene.next_command(self) -> Command? {
+  // Each is isolated separately, and all those opens go in the file's order.
+  if @kept_dead.flat_map(kept => @edge(@block(kept))).min() is some(switch) {
+    return Command { switch, to: :open }
+  }
+
   closes = @closes()
   if closes.first_where(close => @fits(@area(close.segment), close)) is some(close) {
     return Command { switch: close.switch, to: :closed }
@@ -27,11 +40,13 @@ pub fn Scene.next_command(self) -> Command? {
     part = part.union(@block(node))
   }
 
-  edge = @switch_ids().filter(id => {
+  Command { switch: @edge(part)[0], to: :open }
+}
+
+fn Scene.edge(self, part: Set<Int>) -> List<Int> {
+  @switch_ids().filter(id => {
     @closed[id] and part.has(@grid.switches[id].from) != part.has(@grid.switches[id].to)
   })
-
-  Command { switch: edge[0], to: :open }
 }
 
 fn Scene.halves_an_area(self, id: Int, closes: [Close]) -> Bool {
@@ -56,7 +71,7 @@ fn Scene.can_add(self, part: Set<Int>, node: Int, close: Close) -> Bool {
   adjoins and not part.has(node) and @fits(part.union(@block(node)), close)
 }
 
-// Those from a live node to a dead and healthy segment, with the breakers first.
+// Those from a live node to a dead segment that may have power, with the breakers first.
 fn Scene.closes(self) -> List<Close> {
   var closes = List<Close>()
   for wants_breaker in [true, false] {
@@ -64,7 +79,7 @@ fn Scene.closes(self) -> List<Close> {
       if @closed[id] or not @can_move(id) or @grid.is_breaker(switch) != wants_breaker { continue }
       for (live, segment) in [(switch.from, switch.to), (switch.to, switch.from)] {
         source = @source_of(live) else continue
-        if @source_of(segment) is none and not @area(segment).has(@fault) {
+        if @source_of(segment) is none and not @is_off_limits(segment) {
           closes.push(Close { switch: id, source, segment })
         }
       }

@@ -3,7 +3,7 @@ import random
 import tasks
 import ./board { Board, Command }
 import ./drill { Controllers, News }
-import ./network { ControllerId, Network, Position }
+import ./network { ControllerId, Network, NodeId, Position }
 import ./samples
 
 // What a controller does with a command. It moves the switch unless the name says otherwise.
@@ -29,7 +29,13 @@ pub fn random_conducts(edit rng: random.Rng, grid: Network, troubles: [Conduct])
 
 pub shared port Field = Switchgear { is_safe, sources, is_closed, move }
 
-pub type Switchgear { grid: Network, fault: Int, closed: List<Bool>, had_power: List<Bool> }
+pub type Switchgear {
+  grid: Network,
+  fault: Int,
+  crews: List<NodeId>,
+  closed: List<Bool>,
+  had_power: List<Bool>,
+}
 
 pub fn Switchgear.new(board: Board) -> Switchgear {
   closed = List.filled_by(board.grid.switches.size, id => {
@@ -40,21 +46,22 @@ pub fn Switchgear.new(board: Board) -> Switchgear {
     not samples.sources_reaching(board.grid, closed, node).is_empty()
   })
 
-  Switchgear { grid: board.grid, fault: board.fault, closed, had_power }
+  Switchgear { grid: board.grid, fault: board.fault, crews: board.crews, closed, had_power }
 }
 
 fn Switchgear.sources(self, node: Int) -> List<Int> {
   samples.sources_reaching(@grid, @closed, node)
 }
 
-// No segment has two sources, the fault has none, and nobody has lost power. `move` checks loads.
+// No segment has two sources, the fault and the crews have none, and nobody has lost power. `move`
+// checks loads.
 fn Switchgear.is_safe(self) -> Bool {
   for node, had_power in @had_power {
     count = @sources(node).size
     if count > 1 or (had_power and count == 0) { return false }
   }
 
-  @sources(@fault).is_empty()
+  @sources(@fault).is_empty() and @crews.all(crew => @sources(crew).is_empty())
 }
 
 fn Switchgear.is_closed(self, switch: Int) -> Bool { @closed[switch] }

@@ -1,7 +1,7 @@
 // A slow model that judges how a drill has ended. It asks the simulated switchgear and controllers
 // what happened, and never the board.
 import ./field { Conduct, FakeControllers, Field }
-import ./network { Network }
+import ./network { Network, NodeId }
 import ./outcome { Supply }
 import ./samples
 
@@ -9,6 +9,7 @@ import ./samples
 pub type Ending {
   grid: Network,
   fault: Int,
+  crews: List<NodeId>,
   surely_closed: List<Bool>,
   maybe_closed: List<Bool>,  // Counting every switch of a controller that owes an answer.
   last_closed: List<Bool>,   // Counting just the switches that the answers are owed for.
@@ -19,6 +20,7 @@ pub type Ending {
 pub fn Ending.new(
   grid: Network,
   fault: Int,
+  crews: [NodeId],
   is_strict: Bool,
   conducts: [Conduct],
   controllers: FakeControllers,
@@ -40,6 +42,7 @@ pub fn Ending.new(
   Ending {
     grid,
     fault,
+    crews,
     surely_closed: ids.map(id => Field.is_closed(id) and owed[id] is none),
     maybe_closed,
     last_closed: ids.map(id => Field.is_closed(id) or owed[id]?.switch == id),
@@ -80,6 +83,11 @@ fn Ending.powered(self, conducts: [Bool]) -> List<Bool> {
   @spread(conducts, node => node < @grid.source_count)
 }
 
+// All the nodes that are joined to the fault or to a crew.
+fn Ending.off_limits(self, conducts: [Bool]) -> List<Bool> {
+  @spread(conducts, node => node == @fault or @crews.any(crew => crew == node))
+}
+
 // What the drill should say of each node.
 pub fn Ending.supplies(self) -> List<Supply> {
   sure = @powered(@surely_closed)
@@ -98,19 +106,20 @@ pub fn Ending.missed(self) -> List<Int> {
   ids = List.filled_by(@grid.switches.size, id => Int(id))
   sure = @powered(@surely_closed)
 
-  // No power may be sent to what's held to the fault, may be fed already, or may yet be cut off.
-  held = @spread(ids.map(id => @maybe_closed[id] and not @can_move[id]), node => node == @fault)
+  // No power may be sent to what's held to the fault or a crew, may be fed already, or may yet be
+  // cut off.
+  held = @off_limits(ids.map(id => @maybe_closed[id] and not @can_move[id]))
   maybe_fed = @powered(@maybe_closed)
   unsettled = @spread(
     @last_closed,
     node => ids.any(id => @may_yet_open[id] and @grid.switches[id].from == node),
   )
 
-  // Nor may it be drawn from what may be joined to the fault, or to a second source.
-  with_fault = @spread(@maybe_closed, node => node == @fault)
+  // Nor may it be drawn from what may be joined to the fault, a crew or a second source.
+  off_limits = @off_limits(@maybe_closed)
   is_usable = List.filled_by(@grid.nodes.size, node => {
     if sure[node] {
-      not with_fault[node] and samples.sources_reaching(@grid, @maybe_closed, node).size == 1
+      not off_limits[node] and samples.sources_reaching(@grid, @maybe_closed, node).size == 1
     } else {
       not (held[node] or maybe_fed[node] or unsettled[node])
     }
@@ -131,15 +140,16 @@ pub fn Ending.missed_within_capacity(self) -> List<Int> {
   ids = List.filled_by(@grid.switches.size, id => Int(id))
   sure = @powered(@surely_closed)
   maybe_fed = @powered(@maybe_closed)
-  with_fault = @spread(@maybe_closed, node => node == @fault)
+  off_limits = @off_limits(@maybe_closed)
   cant_open = ids.map(id => @maybe_closed[id] and not @can_move[id])
   var missed = List<Int>()
   for id, switch in @grid.switches {
     for (live, dead) in [(switch.from, switch.to), (switch.to, switch.from)] {
-      if not @can_move[id] or not sure[live] or with_fault[live] or maybe_fed[dead] { continue }
+      if not @can_move[id] or not sure[live] or off_limits[live] or maybe_fed[dead] { continue }
       [source] = samples.sources_reaching(@grid, @maybe_closed, live) else continue
       block = @spread(cant_open, node => node == dead)
       if block[@fault]
+          or @crews.any(crew => block[crew])
           or ids.any(each => @may_yet_open[each] and block[@grid.switches[each].from]) {
         continue
       }

@@ -58,6 +58,12 @@ fn generated(
   faulted(samples.wired(source_count, wires, closed), fault, is_strict)
 }
 
+// Tries the board as it is, and with crews.
+fn with_and_without_crews(board: Board, seed: u32) -> Board {
+  var rng = random.new(seed)
+  if each(false, true) { samples.with_crews(board, edit rng) } else { board }
+}
+
 fn run_safely(edit board: Board) {
   always(
     () => Field.is_safe(),
@@ -71,8 +77,9 @@ test "on any network, the drill is safe and its list is true" (
   source_count: SourceCount,
   parts: [Part; 12],
   lags: List<u8>,
+  seed: u32,
 ) {
-  var board = generated(source_count, parts)
+  var board = with_and_without_crews(generated(source_count, parts), seed)
   with Field = Switchgear(board), Controllers = FakeControllers(parts.map(p => p.conduct), lags) {
     run_safely(edit board)
     for node, supply in supplies(board) {
@@ -164,11 +171,12 @@ test "sources are warned of when they come into doubt, and only then" (
 }
 
 // A model of what can have power: all that a source can reach by switches that are closed or can
-// move, without touching what stuck switches hold to the fault.
+// move, without touching what stuck switches hold to the fault or to a crew.
 fn restorable(board: Board, is_stuck: [Bool]) -> List<Bool> {
   grid = board.grid
   is_closed = board.tracked.map(state => state is :closed)
-  var is_held = List.filled_by(grid.nodes.size, node => node == board.fault)
+  var is_held =
+    List.filled_by(grid.nodes.size, node => node == board.fault or board.crews.has(node))
   for _ in grid.nodes {
     for id, switch in grid.switches {
       if is_stuck[id] and is_closed[id] and (is_held[switch.from] or is_held[switch.to]) {
@@ -190,12 +198,13 @@ test "if every controller answers in the end, all that can have power gets it" (
   source_count: SourceCount,
   parts: [Part; 12],
   lags: List<u8>,
+  seed: u32,
 ) {
   conducts = parts.map(part => {
     if part.conduct is :stuck | :late | :late_and_stuck { part.conduct } else { :prompt }
   })
 
-  var board = generated(source_count, parts)
+  var board = with_and_without_crews(generated(source_count, parts), seed)
   expected = restorable(board, conducts.map(conduct => conduct is :stuck | :late_and_stuck))
   with Field = Switchgear(board), Controllers = FakeControllers(conducts, lags) {
     run_safely(edit board)
@@ -205,11 +214,11 @@ test "if every controller answers in the end, all that can have power gets it" (
 }
 
 fn expect_best_ending(take board: Board, conducts: [Conduct], lags: [u8] = []) {
-  (grid, fault, is_strict) = (board.grid, board.fault, board.is_strict)
+  (grid, fault, crews, is_strict) = (board.grid, board.fault, board.crews, board.is_strict)
   var controllers = FakeControllers(conducts, lags)
   with Field = Switchgear(board) {
     with Controllers = edit controllers { run_safely(edit board) }
-    ending = Ending(grid, fault, is_strict, conducts, controllers)
+    ending = Ending(grid, fault, crews, is_strict, conducts, controllers)
     expect supplies(board) == ending.supplies()
     expect ending.missed() == []
   }
@@ -219,9 +228,10 @@ test "whatever goes wrong, each segment is listed rightly, and none is left dark
   source_count: SourceCount,
   parts: [Part; 12],
   lags: List<u8>,
+  seed: u32,
 ) {
   board = generated(source_count, parts, is_strict: each(false, true))
-  expect_best_ending(board, parts.map(part => part.conduct), lags)
+  expect_best_ending(with_and_without_crews(board, seed), parts.map(part => part.conduct), lags)
 }
 
 // In a generated tangle, there's seldom a way around a controller that has dropped out.
@@ -229,8 +239,19 @@ test "the same holds in the town, for every fault and every trouble with one swi
   set_time_limit(120s)
   switches_each = each(1, 2, 3)
   grid = samples.town_owned_by(List.filled_by(10, id => id / switches_each))
-  board = faulted(grid, grid.nodes[each(3..11)], is_strict: each(false, true))
-  for id, _ in grid.switches {
+  expect_best_endings(faulted(grid, grid.nodes[each(3..11)], is_strict: each(false, true)))
+}
+
+test "and with a crew anywhere on the town's faulted north feeder" {
+  set_time_limit(120s)
+  switches_each = each(1, 2, 3)
+  grid = samples.town_owned_by(List.filled_by(10, id => id / switches_each))
+  expect_best_endings(faulted(grid, "n{each(1..5)}", each(false, true), crews: "n{each(1..5)}"))
+}
+
+// Tries every trouble with each of the town's switches in turn.
+fn expect_best_endings(board: Board) {
+  for id, _ in board.grid.switches {
     for conduct in Conduct.all {
       expect_best_ending(board, List.filled_by(10, other => if other == id {
         conduct
@@ -244,15 +265,17 @@ test "the same holds in the town, for every fault and every trouble with one swi
 test "whatever goes wrong with a split, the drill does what it still can, and its figures are true" (
   seed: u32,
 ) {
+  has_crews = each(false, true)
   var rng = random.new(seed)
   for _ in 0..10 {
     var board = faulted(samples.random_feeder(edit rng), "f", is_strict: rng.below(4) == 0)
+    if has_crews { board = samples.with_crews(board, edit rng) }
     grid = board.grid
     conducts = field.random_conducts(edit rng, grid, Conduct.all)
     var controllers = FakeControllers(conducts, List.filled_by(20, _ => u8(rng.below(10))))
     with Field = Switchgear(board) {
       with Controllers = edit controllers { run_safely(edit board) }
-      ending = Ending(grid, board.fault, board.is_strict, conducts, controllers)
+      ending = Ending(grid, board.fault, board.crews, board.is_strict, conducts, controllers)
       if grid.has_capacities() { expect ending.missed_within_capacity() == [] }
 
       figures = tally(board, supplies(board))

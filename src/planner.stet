@@ -58,7 +58,7 @@ pub fn proposals_with(board: Board, edit foresight: Foresight) -> List<Command> 
   var opens = isolating_opens(board, states, barred)
 
   // A strict drill may refuse a controller every command. With no answer on its way to change that,
-  // isolate the fault without it. Its opens stay on the list, so that the drill reports them.
+  // isolate without it. Its opens stay on the list, so that the drill reports them.
   while not board.is_waiting()
       and not opens.is_empty()
       and not opens.any(open => board.would_permit(open)) {
@@ -125,8 +125,9 @@ fn permit_first(edit board: Board, edit foresight: Foresight) -> Command? {
   none
 }
 
-// The fault's zone is all that can't be parted from it, so it grows past a switch that's stuck or
-// out of reach. These are the opens around its edge, apart from any that would cut off power.
+// The fault and each crew have a zone, which is all that can't be parted from them, so it grows
+// past a switch that's stuck or out of reach. These are the opens around each zone's edge, apart
+// from any that would cut off power.
 fn isolating_opens(board: Board, states: [State], barred: Set<ControllerId>) -> List<Command> {
   proved require states.size == board.tracked.size
   claim every command in result { has_not_failed(board, command) }
@@ -136,13 +137,15 @@ fn isolating_opens(board: Board, states: [State], barred: Set<ControllerId>) -> 
   })
 
   zones = feed(board.grid, all_opened)
+  is_in_a_zone = board.off_limits(zones)
   power = feed(board.grid, board.tracked)
 
   var opens = List<Command>()
   for id, switch in board.grid.switches {
     invariant every command in opens { has_not_failed(board, command) }
 
-    is_on_edge = zones.joins(board.fault, switch.from) != zones.joins(board.fault, switch.to)
+    is_on_edge = (is_in_a_zone[switch.from] or is_in_a_zone[switch.to])
+      and not zones.joins(switch.from, switch.to)
     if is_on_edge and states[id] is :closed and power.is_dead(switch.from) {
       opens.push(Command { switch: id, to: :open })
     }
@@ -165,6 +168,7 @@ fn restoring_closes(board: Board, states: [State]) -> List<Command> {
 
   possible = feed(board.grid, states)
   sure = feed(board.grid, known_closed(states))
+  off_limits = board.off_limits(possible)
   has_room = room_to_close(board.grid, states)
 
   var breakers = List<Command>(), ties = List<Command>()
@@ -182,7 +186,7 @@ fn restoring_closes(board: Board, states: [State]) -> List<Command> {
 
     if states[id] is not :open or not board.can_move(id) or not has_room[id] { continue }
     is_useful = [(switch.from, switch.to), (switch.to, switch.from)].any(((live, dead)) => {
-      not sure.is_dead(live) and possible.is_dead(dead) and not possible.joins(board.fault, dead)
+      not sure.is_dead(live) and possible.is_dead(dead) and not off_limits[dead]
     })
 
     prove if would_restore(board, switch) and board.may_close(id) { is_useful }

@@ -14,6 +14,34 @@ test plan_for {
   "e1" => "open e1-e2, close east-tie"
 }
 
+fn plan_with_crews(fault: Str, crews: Str) -> Text {
+  described(faulted(town(), fault, crews: crews))
+}
+
+test plan_with_crews {
+  "n1", "n4"    => "open n1-n2, open n3-n4, close east-tie"
+  "n4", "n1"    => "open n1-n2, open n3-n4, close east-tie"
+  "n2", "n3"    => "open n1-n2, open n2-n3, open n3-n4, close north-breaker, close west-tie"
+  "n1", "n4 n3" => "open n1-n2, open n2-n3, open n3-n4"
+  "n1", "n1 n1" => "open n1-n2, close east-tie"
+}
+
+test "a crew's zone grows past a switch that won't open, and is still parted from the fault" {
+  var board = faulted(town(), "n1", crews: "n3")
+  expect board.permit(command("n2-n3", :open))
+  board.record_answer(north, :closed)
+  expect described(board) == "open n1-n2, open n3-n4, close west-tie"
+}
+
+test "a strict drill works around a crew's open that it has to hold back" {
+  // Q also has a tie between two live sources.
+  grid = samples.sketched("east west", "f=0 c=0 a=0 b=0", "c-a:Q a-b:P east/b:E east/west:Q")
+  var board = faulted(grid, "f", is_strict: true, crews: "c")
+  expect described(board) == "open a-b, close east/b"
+  _ = rehearse(edit board)
+  expect proposals(board) == [Command { switch: 0, to: :open }]
+}
+
 test "the zone grows past a switch that won't open" {
   var board = faulted(town(), "n2")
   expect board.permit(command("n2-n3", :open))

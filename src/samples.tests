@@ -2,7 +2,7 @@
 import json
 import random
 import ./board { Board, Command }
-import ./network { Network, Position }
+import ./network { Network, NodeId, Position }
 
 // north - n1 - n2 - n3 - n4, with a tie from east's feeder to n3, and one from west's to n4.
 pub const town_json: [u8] = embed "../examples/town.json"
@@ -51,6 +51,17 @@ pub fn faulted(
   fault = grid.find_segment(segment) else panic("no such segment")
   worked_on = crews.words().map(name => grid.find_segment(name) else panic("no such segment"))
   Board(grid, fault, is_strict, worked_on) catch e { panic("{e}") }
+}
+
+// The same start, with crews on up to three dead segments. One may be the fault, or be named twice.
+pub fn with_crews(board: Board, edit rng: random.Rng) -> Board {
+  grid = board.grid
+  conducts = board.tracked.map(state => state is :closed)
+  dead = List
+    .filled_by(grid.nodes.size, node => node)
+    .filter(node => sources_reaching(grid, conducts, node).is_empty())
+  crews: List<NodeId> = List.filled_by(1 + rng.below(3), _ => dead[rng.below(dead.size)])
+  Board(grid, board.fault, board.is_strict, crews) catch e { panic("{e}") }
 }
 
 // The town's controllers.

@@ -31,9 +31,7 @@ pub fn unlimited_closes(board: Board) -> List<SwitchId> {
     states[switch] = :closed
     taken_areas.add(area)
     for (onward, far) in open_switches_reached(grid, survey.states, segment, edit is_reached) {
-      if board.can_move(onward)
-          and survey.areas.is_dead(far)
-          and not survey.areas.joins(board.fault, far) {
+      if board.can_move(onward) and survey.areas.is_dead(far) and not survey.off_limits[far] {
         waiting.push(close_into(grid, onward, far), goes_first)
       }
     }

@@ -1,4 +1,5 @@
 import random
+import ./board { Board }
 import ./drill { Controllers, Timing }
 import ./field { Conduct, FakeControllers, Field, Switchgear }
 import ./outcome { supplies }
@@ -15,6 +16,13 @@ test "only a segment that a source could reach lacks capacity" {
     == [:dark(:no_capacity), :dark(:no_safe_route), :dark(:no_capacity), :dark(:no_safe_route)]
 }
 
+test "a segment that could only be reached through a crew's doesn't lack capacity" {
+  grid = sketched("east=0", "f=0 a=1 crew=1 b=1", "east/a:E a-crew:E crew-b:E")
+  var board = faulted(grid, "f", crews: "crew")
+  _ = planner.rehearse(edit board)
+  expect supplies(board)[2] == :dark(:no_capacity) and supplies(board)[4] == :dark(:no_safe_route)
+}
+
 test "a segment that a strict drill would have to leave dark doesn't lack capacity" {
   // Once a is live, Q can't be commanded.
   grid = sketched("east=0 west=0", "f=0 a=1 b=1", "east/a:E west/a:Q a/b:Q")
@@ -26,6 +34,7 @@ test "a segment that a strict drill would have to leave dark doesn't lack capaci
 test "whatever goes wrong, the closes are those that the planner would make with no capacities" (
   seed: u32,
 ) {
+  has_crews = each(false, true)
   var rng = random.new(seed)
   for _ in 0..10 {
     is_strict = rng.below(2) == 0
@@ -34,6 +43,11 @@ test "whatever goes wrong, the closes are those that the planner would make with
     var twin_rng = copy rng
     var board = faulted(samples.random_feeder(edit rng), "f", is_strict)
     var twin = faulted(samples.random_feeder(edit twin_rng, has_capacities: false), "f", is_strict)
+    if has_crews {
+      board = samples.with_crews(board, edit rng)
+      twin = Board(twin.grid, twin.fault, is_strict, board.crews)
+    }
+
     conducts = field.random_conducts(edit rng, board.grid, Conduct.all)
     with Field = Switchgear(board), Controllers = FakeControllers(conducts) {
       drill.run(edit board, Timing { timeout: 2s, grace: 5s }, event => match event {

@@ -101,18 +101,23 @@ test "a strict drill reports the split that it holds back, and opens nothing els
   expect planner.proposals(board).map(step => step.describe(board.grid)) == ["open c-d"]
 }
 
-test "each command after the isolation is the slow model's" (seed: u32) {
+test "each command is the slow model's, apart from a strict drill's isolation" (seed: u32) {
+  has_crews = each(false, true)
   var rng = random.new(seed)
   for _ in 0..10 {
     var board = faulted(samples.random_feeder(edit rng), "f", is_strict: rng.below(3) == 0)
+    if has_crews { board = samples.with_crews(board, edit rng) }
     grid = board.grid
+    kept_dead = board.crews + [board.fault]
     conducts = field.random_conducts(edit rng, grid, [:stuck])
     loop {
       closed = board.tracked.map(state => state is :closed)
       stuck = List.filled_by(closed.size, id => board.stuck.has(id))
-      scene = Scene { grid, fault: board.fault, is_strict: board.is_strict, closed, stuck }
+      scene = Scene { grid, kept_dead, is_strict: board.is_strict, closed, stuck }
       chosen = first_permitted(board, planner.proposals(board))
-      if not scene.is_isolating(chosen) { expect chosen == scene.next_command() }
+      if not (board.is_strict and scene.is_isolating(chosen)) {
+        expect chosen == scene.next_command()
+      }
 
       sent = chosen else break
       expect board.permit(sent)
@@ -151,9 +156,11 @@ test "a run of opens also stops once a strict drill can command another controll
 }
 
 test "whatever happens between two choices, foresight doesn't change the second" (seed: u32) {
+  has_crews = each(false, true)
   var rng = random.new(seed)
   for _ in 0..20 {
     var board = faulted(samples.random_feeder(edit rng), "f", is_strict: rng.below(3) == 0)
+    if has_crews { board = samples.with_crews(board, edit rng) }
     var foresight = Foresight()
     for _ in 0..30 {
       chosen = first_permitted(board, planner.proposals_with(board, edit foresight))
@@ -203,7 +210,8 @@ fn could_restore_more(board: Board, conducts: [Conduct]) -> Bool {
     }
 
     is_within = gainers.all(source => loads[source] <= (grid.capacities[source] else loads[source]))
-    if fed[board.fault] is none and not gainers.is_empty() and is_within { return true }
+    is_safe = fed[board.fault] is none and board.crews.all(crew => fed[crew] is none)
+    if is_safe and not gainers.is_empty() and is_within { return true }
   }
 
   false
@@ -229,9 +237,11 @@ fn feeders(grid: Network, closed: [Bool]) -> List<Int?>? {
 test "if every controller answers in time, no more switching could restore another segment" (
   seed: u32,
 ) {
+  has_crews = each(false, true)
   var rng = random.new(seed)
   for _ in 0..3 {
     var board = faulted(samples.random_feeder(edit rng), "f")
+    if has_crews { board = samples.with_crews(board, edit rng) }
     conducts = field.random_conducts(edit rng, board.grid, [:stuck])
     lags = List.filled_by(20, _ => u8(rng.below(10)))
     with Field = Switchgear(board), Controllers = FakeControllers(conducts, lags) {

@@ -17,6 +17,7 @@ pub data Survey {
   states: List<State>,
   areas: Feed,
   area_loads: List<Int>,
+  off_limits: List<Bool>,     // For each node, whether its area has the fault or a crew.
   tracked: Feed,              // Where power could really flow, which an area may overstate.
   barred: Set<ControllerId>,  // Those that a strict drill can't command.
   can_move: List<Bool>,       // For each switch.
@@ -40,6 +41,7 @@ pub fn Survey.new(board: Board, opened: [SwitchId] = []) -> Survey {
 
   areas = feed(grid, states)
   area_loads = island_loads(grid, areas)
+  off_limits = board.off_limits(areas)
   sure = feed(grid, known_closed(states))
   barred = if board.is_strict { find_barred(grid, states, areas) } else { Set() }
   can_move =
@@ -48,7 +50,7 @@ pub fn Survey.new(board: Board, opened: [SwitchId] = []) -> Survey {
   var offers = List<Offer>()
   for id, switch in grid.switches {
     if states[id] is not :open or not can_move[id] { continue }
-    if areas.joins(board.fault, switch.from) or areas.joins(board.fault, switch.to) { continue }
+    if off_limits[switch.from] or off_limits[switch.to] { continue }
     for (live, segment) in [(switch.from, switch.to), (switch.to, switch.from)] {
       [source] = areas.sources(live) else continue
       if sure.is_dead(live) or not areas.is_dead(segment) { continue }
@@ -67,6 +69,7 @@ pub fn Survey.new(board: Board, opened: [SwitchId] = []) -> Survey {
     states,
     areas,
     area_loads,
+    off_limits,
     tracked: feed(grid, tracked),
     barred,
     can_move,
