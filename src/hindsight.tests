@@ -93,11 +93,14 @@ pub fn Ending.supplies(self) -> List<Supply> {
   sure = @powered(@surely_closed)
   possible = @powered(@last_closed)
   with_fault = @spread(@maybe_closed, node => node == @fault)
+  with_crew = @spread(@maybe_closed, node => @crews.any(crew => crew == node))
   List.filled_by(@grid.nodes.size, node => {
     if node == @fault { return Supply.dark(:faulted) }
+    if @crews.has(node) { return :dark(:crew_at_work) }
     if sure[node] { return :fed }
     if possible[node] { return :unconfirmed }
-    :dark(if with_fault[node] { :not_isolated } else { :no_safe_route })
+    if with_fault[node] { return :dark(:not_isolated) }
+    :dark(if with_crew[node] { :joined_to_crew } else { :no_safe_route })
   })
 }
 

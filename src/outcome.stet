@@ -8,7 +8,13 @@ pub type Supply =
   | unconfirmed  // It may have power, but only through a switch whose state is unknown.
   | dark(Cause)
 
-pub type Cause = faulted | not_isolated | no_capacity | no_safe_route
+pub type Cause =
+  | faulted
+  | crew_at_work
+  | not_isolated  // From the fault.
+  | joined_to_crew
+  | no_capacity
+  | no_safe_route
 
 // The supply of each node.
 pub fn supplies(board: Board) -> List<Supply> {
@@ -23,8 +29,19 @@ pub fn supplies(board: Board) -> List<Supply> {
 
   claim every node, supply in result { (supply is :dark(:faulted)) == (node == board.fault) }
   claim every node, supply in result {
-    if supply is :dark(cause) and cause is not :faulted {
+    (supply is :dark(:crew_at_work)) == (node != board.fault and board.crews.has(node))
+  }
+
+  claim every node, supply in result {
+    if supply is :dark(cause) and cause is not :faulted | :crew_at_work {
       (cause is :not_isolated) == are_joined(board.grid, board.states(), board.fault, node)
+    }
+  }
+
+  claim every node, supply in result {
+    if supply is :dark(cause) and cause is not :faulted | :crew_at_work | :not_isolated {
+      (cause is :joined_to_crew)
+        == any crew in board.crews { are_joined(board.grid, board.states(), crew, node) }
     }
   }
 
@@ -32,6 +49,7 @@ pub fn supplies(board: Board) -> List<Supply> {
   sure = feed(board.grid, known_closed(states))
   tracked = feed(board.grid, board.tracked)
   possible = feed(board.grid, states)
+  is_joined_to_crew = possible.joined_to(board.crews)
   unlimited = feed(board.grid, but_for_capacities(board))
   proof opening_joins_nothing(board.grid, board.tracked, known_closed(states))
   List.filled_by(board.grid.nodes.size, node => {
@@ -41,8 +59,12 @@ pub fn supplies(board: Board) -> List<Supply> {
       :unconfirmed
     } else if node == board.fault {
       :dark(:faulted)
+    } else if board.crews.has(node) {
+      :dark(:crew_at_work)
     } else if possible.joins(board.fault, node) {
       :dark(:not_isolated)
+    } else if is_joined_to_crew[node] {
+      :dark(:joined_to_crew)
     } else if not unlimited.is_dead(node) {
       :dark(:no_capacity)
     } else {
@@ -63,9 +85,9 @@ fn but_for_capacities(board: Board) -> List<State> {
   states
 }
 
-// Whether every segment but the faulted one is known to have power.
+// Whether every segment but the faulted one and the crews' is known to have power.
 pub fn is_restored(supplies: [Supply]) -> Bool {
-  supplies.all(supply => supply is :fed | :dark(:faulted))
+  supplies.all(supply => supply is :fed | :dark(:faulted) | :dark(:crew_at_work))
 }
 
 // The load of some segments. It's only an upper limit if one of them may be dark.
@@ -103,11 +125,13 @@ pub proof fn the_list_is_true(board: Board, real: [State]) {
   opening_joins_nothing(board.grid, real, known_closed(board.states()))
 }
 
-// A drill counts as a success just when every healthy segment is known to have power.
-pub proof fn restored_means_all_but_the_fault(board: Board) {
+// A drill counts as a success just when every healthy segment with no crew is known to have power.
+pub proof fn restored_means_all_but_the_fault_and_crews(board: Board) {
   claim if supplies(board) returns all {
     is_restored(all) == every node, _ in all {
-      node == board.fault or not is_dead(board.grid, known_closed(board.states()), node)
+      node == board.fault
+        or board.crews.has(node)
+        or not is_dead(board.grid, known_closed(board.states()), node)
     }
   }
 }

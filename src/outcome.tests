@@ -32,6 +32,26 @@ test "a segment that's surely dead is dark, even behind a silent controller" {
     == [:dark(:not_isolated), :dark(:faulted), :dark(:not_isolated), :dark(:not_isolated)]
 }
 
+test "a segment that's joined to a crew's says so, unless it's joined to the fault too" {
+  var board = faulted(town(), "n1", crews: "n1 n3")
+  expect supplies(board)[3..7]
+    == [:dark(:faulted), :dark(:not_isolated), :dark(:crew_at_work), :dark(:not_isolated)]
+  carry_out(edit board, "n2-n3", :open)
+  expect supplies(board)[3..7]
+    == [:dark(:faulted), :dark(:not_isolated), :dark(:crew_at_work), :dark(:joined_to_crew)]
+}
+
+test "a crew's segment is without power, but only its dark neighbour spoils the drill" {
+  var board = faulted(samples.loaded_town(""), "n2", crews: "n3")
+  for switch in ["n1-n2", "n2-n3"] { carry_out(edit board, switch, :open) }
+  carry_out(edit board, "north-breaker", :closed)
+  expect not is_restored(supplies(board))
+  carry_out(edit board, "n3-n4", :open)
+  carry_out(edit board, "west-tie", :closed)
+  expect is_restored(supplies(board))
+  expect tally(board, supplies(board)).without_power == Figure { kilowatts: 500 }
+}
+
 // A switch of a generated network. Most begin closed, so that the fault has a feeder to black out.
 data Part { wire: Wire, openness: Openness, conduct: Conduct }
 type Openness = Int where 0 <= it < 4

@@ -72,10 +72,12 @@ fn amount(figure: Figure) -> Text {
 }
 
 table explain(cause: Cause) -> Str {
-  :faulted       => "faulted"
-  :not_isolated  => "not known to be isolated from the fault"
-  :no_capacity   => "not enough spare capacity"
-  :no_safe_route => "no source could safely be switched to it"
+  :faulted        => "faulted"
+  :crew_at_work   => "crew at work"
+  :not_isolated   => "not known to be isolated from the fault"
+  :joined_to_crew => "not known to be isolated from a crew"
+  :no_capacity    => "not enough spare capacity"
+  :no_safe_route  => "no source could safely be switched to it"
 }
 
 fn owner_name(grid: Network, command: Command) -> Str {

@@ -43,6 +43,8 @@ test "the closing lists every segment that isn't known to be fed" {
   supplies[4] = :dark(:faulted)
   supplies[5] = :dark(:not_isolated)
   supplies[6] = :dark(:no_capacity)
+  supplies[7] = :dark(:crew_at_work)
+  supplies[8] = :dark(:joined_to_crew)
   supplies[10] = :unconfirmed
   expect closing(town(), supplies) == """
 
@@ -51,6 +53,8 @@ test "the closing lists every segment that isn't known to be fed" {
       n2: faulted
       n3: not known to be isolated from the fault
       n4: not enough spare capacity
+      e1: crew at work
+      e2: not known to be isolated from a crew
 
     May be dark, since their power depends on an unknown switch
       w2
