@@ -2,11 +2,11 @@
 import cli
 import io
 import system
-import ./board { Board }
+import ./board { Board, JoinedSources, LiveCrew }
 import ./controller
 import ./drill { Controllers, Timing }
 import ./feed { state_at }
-import ./network { Network, Position, SwitchId }
+import ./network { Network, NodeId, Position, SwitchId }
 import ./outcome
 import ./planner
 import ./processes { Processes }
@@ -25,6 +25,7 @@ type Mode =
 data Options {
   network: cli.File,      // the sources, segments and switches, as JSON
   fault: Text,            // the faulted segment
+  crew: List<Text>,       // a dead segment to isolate and keep dead for a crew
   timeout: Timeout = 2s,  // how long a controller has to answer
   grace: Grace = 5s,      // how much longer to stay open for a late answer
   strict: Bool,           // send no command whose timeout would leave two sources possibly joined
@@ -37,6 +38,7 @@ data Options {
 data PlanOptions {
   network: cli.File,  // the sources, segments and switches, as JSON
   fault: Text,        // the faulted segment
+  crew: List<Text>,   // a dead segment to isolate and keep dead for a crew
   strict: Bool,       // plan no command whose timeout would leave two sources possibly joined
 }
 
@@ -48,6 +50,7 @@ Mode is cli.Cli
 Options is cli.Cli {
   network as "NETWORK"
   fault as "--fault SEGMENT"
+  crew as "--crew SEGMENT"
   timeout as "--timeout DURATION"
   grace as "--grace DURATION"
   stuck as "--stuck SWITCH"
@@ -56,16 +59,40 @@ Options is cli.Cli {
   crash as "--crash SWITCH"
 }
 
-PlanOptions is cli.Cli { network as "NETWORK", fault as "--fault SEGMENT" }
+PlanOptions is cli.Cli {
+  network as "NETWORK", fault as "--fault SEGMENT", crew as "--crew SEGMENT"
+}
 
 // Why a drill can't start.
 type Refusal { message: Text }
 
-fn load(file: cli.File, segment: Str, is_strict: Bool) -> Board {
+spec fn are_named(grid: Network, segments: [NodeId], names: [Text]) -> Bool {
+  segments.size == names.size and every at, segment in segments {
+    grid.source_count <= segment < grid.nodes.size and grid.nodes[segment] == names[at]
+  }
+}
+
+fn find_crews(grid: Network, names: [Text]) -> List<NodeId> {
+  claim if succeeds { are_named(grid, result, names) }
+
+  var crews = List<NodeId>()
+  for at, name in names {
+    invariant are_named(grid, crews, names[..at])
+
+    crew = grid.find_segment(name)
+      else fail Refusal { message: "--crew: there's no segment named {name}" }
+    crews.push(crew)
+  }
+
+  crews
+}
+
+fn load(file: cli.File, segment: Str, crew_names: [Text], is_strict: Bool) -> Board {
   claim if succeeds {
     result.grid.nodes[result.fault] == segment and result.is_strict == is_strict
   }
 
+  claim if succeeds { are_named(result.grid, result.crews, crew_names) }
   claim if succeeds {
     every state in result.tracked { state is not :unknown }
   }
@@ -83,7 +110,15 @@ fn load(file: cli.File, segment: Str, is_strict: Bool) -> Board {
   grid = network.parse(contents) catch e { fail Refusal { message: "{file}: {e}" } }
   fault = grid.find_segment(segment)
     else fail Refusal { message: "--fault: there's no segment named {segment}" }
-  Board(grid, fault, is_strict) catch e { fail Refusal { message: "{file}: {e}" } }
+  crews = find_crews(grid, crew_names)
+  Board(grid, fault, is_strict, crews) catch e {
+    message = match e {
+      JoinedSources(joined) => "{file}: {joined}"
+      LiveCrew(crew) => "--crew: {crew}"
+    }
+
+    fail Refusal { message }
+  }
 }
 
 fn troubles(grid: Network, options: Options) -> Map<SwitchId, Trouble> {
@@ -162,20 +197,21 @@ fn print_now(text: Str) {
   _ = Stdout.flush()  // Lost output is reported when the program ends.
 }
 
-// Returns whether every healthy segment has power.
+// Returns whether every healthy segment with no crew has power.
 fn run_drill(options: Options) -> Bool {
   // The drill begins with the board that was loaded, and with controllers that agree with it.
   claim before drill.run(first, _, _) {
     last load returned loaded
       and identical(loaded, first)
       and first.grid.nodes[first.fault] == options.fault
+      and are_named(first.grid, first.crews, options.crew)
       and first.is_strict == options.strict
       and last Processes.start(wiring, given) returned _
       and identical(wiring, first.grid)
       and agrees_with(first, given)
   }
 
-  var board = load(options.network, options.fault, options.strict)
+  var board = load(options.network, options.fault, options.crew, options.strict)
   grid = board.grid
   controller_setups = setups(board, options)
   var running = Processes.start(grid, controller_setups) catch e {
@@ -194,17 +230,17 @@ fn run_drill(options: Options) -> Bool {
   print_outcome(board)
 }
 
-// Returns whether every healthy segment would have power.
+// Returns whether every healthy segment with no crew would have power.
 fn show_plan(options: PlanOptions) -> Bool {
   claim never uses programs
 
-  var board = load(options.network, options.fault, options.strict)
+  var board = load(options.network, options.fault, options.crew, options.strict)
   plan = planner.rehearse(edit board)
   Console.print(report.fault_and_plan(board, plan))
   print_outcome(board)
 }
 
-// Returns whether every healthy segment has power.
+// Returns whether every healthy segment with no crew has power.
 fn print_outcome(board: Board) -> Bool {
   supplies = outcome.supplies(board)
   Console.print(report.closing(board.grid, supplies))

@@ -77,7 +77,7 @@ test "a second fault is refused, and not dropped" with scenarios {
   })
 }
 
-test "only the options that give trouble can be repeated" with scenarios {
+test "an option that gives trouble can be repeated, and a duration can't" with scenarios {
   with_drill(() => {
     expect run_command("run town.json --fault n1 --grace 1s --grace 2s")
       == refusal("--grace was given twice (see --help)")
@@ -353,7 +353,7 @@ test "a plan is what an untroubled drill prints, without the timeline" with scen
   })
 }
 
-test "a plan takes one fault, and no option but --strict" with scenarios {
+test "a plan takes one fault, and no option but --crew and --strict" with scenarios {
   with_drill(() => {
     option = each("--fault n2", "--stuck n1-n2", "--late n1-n2", "--timeout 1s", "--grace 1s")
     ended = run_command("plan town.json --fault n1 {option}")
@@ -575,5 +575,209 @@ test "the split meets trouble like any other open" with scenarios {
     ended = run_command("run split.json --fault n2 {trouble} n3-n4")
     expect ended.exit_code == exit_code and ending(ended).contains(lines)
     expect not ended.stdout.contains("HELD BACK")
+  })
+}
+
+// The town, with these switches open in its file.
+fn town_with_open(switches: [Str]) -> Text {
+  lines = samples.town_json.utf8_lossy().lines().map(line => {
+    is_named = switches.any(name => line.contains("\"{name}\""))
+    if is_named { line.replace(`"closed"`, `"open"`) } else { copy line }
+  })
+
+  lines.join("\n")
+}
+
+test "a crew next to the fault is isolated from it, and from what's beyond" with scenarios {
+  file = samples.town_json
+  stdout = """
+    Fault on n2. Protection tripped north-breaker.
+
+    Plan
+      North: open n1-n2
+      North: open n2-n3
+      North: open n3-n4
+      North: close north-breaker
+      West: close west-tie
+
+    Left dark
+      n2: faulted
+      n3: crew at work
+
+    """
+  expect_report(file, "plan net.json --fault n2 --crew n3", CommandResult { stdout })
+}
+
+test "a crew on another feeder's dead segment rules out its tie" with scenarios {
+  file = town_with_open(["e1-e2"])
+  stdout = """
+    Fault on n2. Protection tripped north-breaker.
+
+    Plan
+      North: open n1-n2
+      North: open n2-n3
+      North: close north-breaker
+      West: close west-tie
+
+    Left dark
+      n2: faulted
+      e2: crew at work
+
+    """
+  expect_report(file, "plan net.json --fault n2 --crew e2", CommandResult { stdout })
+}
+
+test "a crew at the head of the feeder keeps the breaker open" with scenarios {
+  file = samples.town_json
+  stdout = """
+    Fault on n3. Protection tripped north-breaker.
+
+    Plan
+      North: open n1-n2
+      North: open n2-n3
+      North: open n3-n4
+      West: close west-tie
+
+    Left dark
+      n1: crew at work
+      n2: no source could safely be switched to it
+      n3: faulted
+
+    """
+  expect_report(file, "plan net.json --fault n3 --crew n1", CommandResult { exit_code: 1, stdout })
+}
+
+test "crews may come in any order, twice, side by side or on the fault" with scenarios {
+  file = samples.town_json
+  stdout = """
+    Fault on n1. Protection tripped north-breaker.
+
+    Plan
+      North: open n1-n2
+      North: open n2-n3
+      North: open n3-n4
+      West: close west-tie
+
+    Left dark
+      n1: faulted
+      n2: crew at work
+      n3: crew at work
+
+    """
+  expect_report(
+    file,
+    "plan net.json --fault n1 --crew n3 --crew n1 --crew n2 --crew n3",
+    CommandResult { stdout },
+  )
+}
+
+test "a crew's segment takes no capacity, and counts as without power" with scenarios {
+  file = samples.split_json
+  stdout = """
+    Fault on n2. Protection tripped north-breaker.
+
+    Plan
+      North: open n1-n2
+      North: open n2-n3
+      North: open n4-n5
+      North: close north-breaker
+      East: close east-tie
+
+    Left dark
+      n2: faulted
+      n5: crew at work
+
+    Load
+      north: 100 of 1500 kW
+      east: 1200 of 1200 kW
+      west: 300 of 900 kW
+
+    Without power: 400 kW
+
+    """
+  expect_report(file, "plan net.json --fault n2 --crew n5", CommandResult { stdout })
+}
+
+test "a crew may stand between an area and the source that has room for it" with scenarios {
+  file = samples.split_json.replace(`"west": 900`, `"west": 350`)
+  stdout = """
+    Fault on n1. Protection tripped north-breaker.
+
+    Plan
+      North: open n1-n2
+      North: open n2-n3
+      North: open n3-n4
+
+    Left dark
+      n1: faulted
+      n2: no source could safely be switched to it
+      n3: crew at work
+      n4: not enough spare capacity
+      n5: not enough spare capacity
+
+    Load
+      north: 0 of 1500 kW
+      east: 500 of 1200 kW
+      west: 300 of 350 kW
+
+    Without power: 1200 kW
+
+    """
+  expect_report(file, "plan net.json --fault n1 --crew n3", CommandResult { exit_code: 1, stdout })
+}
+
+test "a crew that's isolated already needs no switching" with scenarios {
+  file = town_with_open(["n3-n4", "w1-w2"])
+  stdout = """
+    Fault on n4. It's already dead.
+
+    Plan
+      nothing
+
+    Timeline
+
+    Left dark
+      n4: faulted
+      w2: crew at work
+
+    """
+  expect_report(file, "run net.json --fault n4 --crew w2", CommandResult { stdout })
+}
+
+test "a crew that can't be honored is refused before any controller starts" with scenarios {
+  (name, problem) = each(
+    ("n9", "there's no segment named n9"),
+    ("north", "there's no segment named north"),
+    ("n3-n4", "there's no segment named n3-n4"),
+    ("n3,n4", "there's no segment named n3,n4"),
+    ("e2", "e2 still has power, and the drill never cuts anyone off"),
+  )
+  with_drill(() => {
+    Exec.register("/proc/self/exe", Script { runnable: false })
+    crews = each("--crew {name}", "--crew n1 --crew {name} --crew n3")
+    expect run_command("{each("run", "plan")} town.json --fault n2 {crews}")
+      == refusal("--crew: {problem}")
+  })
+}
+
+test "a crew's open meets trouble like the fault's" with scenarios {
+  (trouble, exit_code, n3) = each(
+    ("--late", 0, ""),
+    ("--stuck", 1, "  n3: not known to be isolated from a crew\n"),
+    ("--silent", 1, "  n3: not known to be isolated from the fault\n"),
+    ("--crash", 1, "  n3: not known to be isolated from the fault\n"),
+  )
+  with_drill(() => {
+    ended = run_command("run town.json --fault n2 --crew n4 {trouble} n3-n4")
+    expect ended.exit_code == exit_code
+    expect ending(ended).ends_with("  n2: faulted\n{n3}  n4: crew at work\n")
+    expect ended.stdout.contains("told to close east-tie") == (trouble == "--late")
+    expect not ended.stdout.contains("west-tie")
+  })
+}
+
+test "the help describes --crew" with scenarios {
+  with_drill(() => {
+    expect run_command("{each("run", "plan")} --help").stdout.contains("--crew SEGMENT")
   })
 }
