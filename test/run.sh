@@ -39,5 +39,12 @@ expect_text "A TIMED OUT"
 drill 1 --timeout 60s --crash tie
 expect_text "-B side EXITED without answering"
 
+drill 0 --timeout 60s --crew a2
+expect_text "A acknowledges: open a1-a2"
+expect_text "a2: crew at work"
+
+drill 2 --crew b1
+expect_text "--crew: b1 still has power"
+
 drill 2 --timeout 0s
 expect_text "must be more than 0s"
