@@ -76,9 +76,7 @@ fn find_crews(grid: Network, names: [Text]) -> List<NodeId> {
   claim if succeeds { are_named(grid, result, names) }
 
   var crews = List<NodeId>()
-  for at, name in names {
-    invariant are_named(grid, crews, names[..at])
-
+  for name in names {
     crew = grid.find_segment(name)
       else fail Refusal { message: "--crew: there's no segment named {name}" }
     crews.push(crew)
