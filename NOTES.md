@@ -2,7 +2,10 @@
 
 ## Open questions for the owner
 
-None.
+**Does `--strict` have to be quick while it holds back hundreds of opens?** It tries each again before
+every command. On 20,000 segments with ten controllers that it can't command, `plan` takes under a second
+with 20 crews and 14 s with 200. With 100 such controllers in a row it takes 40 s, even with no crews. I
+took that to be like thousands of ties, which needn't be quick.
 
 ## Rules that must always hold
 
