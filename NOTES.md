@@ -1,12 +1,5 @@
 # Notes
 
-## Open questions for the owner
-
-**Does `--strict` have to be quick while it holds back hundreds of opens?** It tries each again before
-every command. On 20,000 segments with ten controllers that it can't command, `plan` takes under a second
-with 20 crews and 14 s with 200. With 100 such controllers in a row it takes 40 s, even with no crews. I
-took that to be like thousands of ties, which needn't be quick.
-
 ## Rules that must always hold
 
 1. No segment is ever fed from two sources, even when a controller times out.
@@ -22,6 +15,10 @@ took that to be like thousands of ties, which needn't be quick.
 9. Without `--strict`, if every controller answers in time, the drill never ends while more switching
    of dead segments could safely restore another within capacity, apart from the crews' segments.
 10. A crew's segment has no power at any point in a drill, however the unanswered commands turn out.
+11. Every switch at a crew's segment that isn't known to be open at the end is listed, and the exit code
+    is then never 0.
+12. A controller whose answer or exit is waiting when the drill listens is never then said to have timed
+    out, however many are waiting.
 
 ## Other rules
 
@@ -33,7 +30,10 @@ took that to be like thousands of ties, which needn't be quick.
   restore more.
 - No switch is opened to get around a silent controller's tie. The segments behind it are left alone.
 - A drill with hundreds of feeders dead at once needn't be quick. One fault on 20,000 live segments
-  takes seconds at most, unless a dead area has thousands of ties.
+  takes seconds at most, unless a dead area has thousands of ties. With a handful of ties, each command
+  takes about as long as with one.
+- `--strict` needn't be quick while it holds back hundreds of opens.
+- After a missed answer, the drill isolates further out, even if no close can follow.
 - Only a command moves a switch. So one answer from a silent controller makes all its switches known
   again, and a controller that exits with nothing to answer leaves its switches as it reported them.
 - Every segment but the faulted one counts as healthy. Unless it has a crew, it's picked up even if it
@@ -67,9 +67,10 @@ took that to be like thousands of ties, which needn't be quick.
 - Each crew's segment is isolated as the fault is, and separately, even if no source could reach it. The
   opens for the fault and for all the crews go together, in the file's order.
 - No close is sent if closed or unknown switches join either of its ends to a crew's segment.
-- A crew's segment is listed as `crew at work` even if an open around it failed or went unanswered.
-- A timeout that makes an open switch beside a crew unknown gets no warning, and `--strict` holds nothing
-  back for it. It's the same beside the fault: that switch had no command, so it hasn't moved.
+- A crew's segment is isolated only if every switch at it is known to be open at the end. That goes for a
+  crew on the faulted segment too. One that isn't isolated is still `crew at work` under "Left dark".
+- Doubt beside a crew gets no warning in the timeline, and `--strict` holds nothing back for it. It's the
+  same beside the fault.
 
 ## Rules for loads and capacities
 
@@ -77,6 +78,8 @@ took that to be like thousands of ties, which needn't be quick.
   Unknown switches and unanswered closes count as closed.
 - A source starts overloaded if it's over its capacity once protection has tripped. It keeps its
   segments, and takes nothing, not even a segment with no load.
+- The file's order is the order of priority, even if a small load then keeps out a far larger one.
+- A split may open switches that it later closes again.
 - A close whose controller is busy also keeps its turn for its source's capacity.
 - A dead area is only split when no answer is due, one open at a time, and only for closes that could
   be sent then. A file with no capacities is never split.
