@@ -1,8 +1,9 @@
 // A slow model that judges how a drill has ended. It asks the simulated switchgear and controllers
 // what happened, and never the board.
+import ./feed { State }
 import ./field { Conduct, FakeControllers, Field }
 import ./network { Network, NodeId }
-import ./outcome { Supply }
+import ./outcome { Exposure, Supply }
 import ./samples
 
 // Each list has an item for each switch.
@@ -102,6 +103,21 @@ pub fn Ending.supplies(self) -> List<Supply> {
     if with_fault[node] { return :dark(:not_isolated) }
     :dark(if with_crew[node] { :joined_to_crew } else { :no_safe_route })
   })
+}
+
+// What the drill should say of the crews that aren't isolated.
+pub fn Ending.exposures(self) -> List<Exposure> {
+  var found = List<Exposure>()
+  for node in 0..@grid.nodes.size {
+    for id, switch in @grid.switches {
+      if @crews.has(node) and (switch.from == node or switch.to == node) and @maybe_closed[id] {
+        state: State = if @surely_closed[id] { :closed } else { :unknown }
+        found.push(Exposure { crew: node, switch: id, state })
+      }
+    }
+  }
+
+  found
 }
 
 // The nodes without power that more switching could still have given it to.

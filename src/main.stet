@@ -195,7 +195,7 @@ fn print_now(text: Str) {
   _ = Stdout.flush()  // Lost output is reported when the program ends.
 }
 
-// Returns whether every healthy segment with no crew has power.
+// Returns whether the drill was a success.
 fn run_drill(options: Options) -> Bool {
   // The drill begins with the board that was loaded, and with controllers that agree with it.
   claim before drill.run(first, _, _) {
@@ -228,7 +228,7 @@ fn run_drill(options: Options) -> Bool {
   print_outcome(board)
 }
 
-// Returns whether every healthy segment with no crew would have power.
+// Returns whether the drill would be a success.
 fn show_plan(options: PlanOptions) -> Bool {
   claim never uses programs
 
@@ -238,15 +238,20 @@ fn show_plan(options: PlanOptions) -> Bool {
   print_outcome(board)
 }
 
-// Returns whether every healthy segment with no crew has power.
+// Returns whether every crew is isolated, and every other healthy segment has power.
 fn print_outcome(board: Board) -> Bool {
   supplies = outcome.supplies(board)
+  exposures = outcome.exposures(board)
   Console.print(report.closing(board.grid, supplies))
+  if not exposures.is_empty() {
+    Console.print(report.unisolated_crews(board.grid, exposures))
+  }
+
   if board.grid.has_loads {
     Console.print(report.loads(board.grid, outcome.tally(board, supplies)))
   }
 
-  outcome.is_restored(supplies)
+  outcome.is_restored(supplies) and exposures.is_empty()
 }
 
 fn run_controller(name: Str) -> u8 {
@@ -260,7 +265,7 @@ fn run_controller(name: Str) -> u8 {
 fn main() -> u8 {
   // Otherwise the last `--fault` would win, and the drill would send power into the others.
   mode = cli.read<Mode>("drill", reject_repeats: true) catch e { return cli.report(e) }
-  is_restored = match mode {
+  is_success = match mode {
     :run(options) => run_drill(options)
     :plan(options) => show_plan(options)
     :controller(name) => return run_controller(name)
@@ -268,5 +273,5 @@ fn main() -> u8 {
     return io.report(2, "drill: {system.unquoted_line(e.message)}")
   }
 
-  if is_restored { 0 } else { 1 }
+  if is_success { 0 } else { 1 }
 }

@@ -761,18 +761,165 @@ test "a crew that can't be honored is refused before any controller starts" with
 }
 
 test "a crew's open meets trouble like the fault's" with scenarios {
-  (trouble, exit_code, n3) = each(
-    ("--late", 0, ""),
-    ("--stuck", 1, "  n3: not known to be isolated from a crew\n"),
-    ("--silent", 1, "  n3: not known to be isolated from the fault\n"),
-    ("--crash", 1, "  n3: not known to be isolated from the fault\n"),
+  heading = "\nCrews not known to be isolated\n"
+  closed = "{heading}  n4: n3-n4 is closed\n"
+  unknown = "{heading}  n4: n3-n4 is unknown\n"
+  (trouble, exit_code, n3, section) = each(
+    ("--late", 0, "", ""),
+    ("--stuck", 1, "  n3: not known to be isolated from a crew\n", closed[..]),
+    ("--silent", 1, "  n3: not known to be isolated from the fault\n", unknown[..]),
+    ("--crash", 1, "  n3: not known to be isolated from the fault\n", unknown[..]),
   )
   with_drill(() => {
     ended = run_command("run town.json --fault n2 --crew n4 {trouble} n3-n4")
     expect ended.exit_code == exit_code
-    expect ending(ended).ends_with("  n2: faulted\n{n3}  n4: crew at work\n")
+    expect ending(ended).ends_with("  n2: faulted\n{n3}  n4: crew at work\n{section}")
     expect ended.stdout.contains("told to close east-tie") == (trouble == "--late")
     expect not ended.stdout.contains("west-tie")
+  })
+}
+
+test "a crew that a stuck switch joins to the fault is listed, and spoils the drill"
+    with scenarios {
+  with_drill(() => {
+    ended = run_command("run town.json --fault n2 --crew n3 --stuck n2-n3")
+    expect ended.exit_code == 1
+    expect ending(ended) == """
+      Left dark
+        n2: faulted
+        n3: crew at work
+
+      Crews not known to be isolated
+        n3: n2-n3 is closed
+
+      """
+  })
+}
+
+test "a crew's open switches are unknown until their controller reports again" with scenarios {
+  with_drill(() => {
+    silent = run_command("run town.json --fault n2 --crew n3 --silent north-breaker")
+    expect silent.exit_code == 1
+    expect ending(silent).ends_with("""
+      May be dark, since their power depends on an unknown switch
+        n1
+
+      Crews not known to be isolated
+        n3: n2-n3 is unknown
+        n3: n3-n4 is unknown
+
+      """)
+
+    late = run_command("run town.json --fault n2 --crew n3 --late north-breaker")
+    expect late.exit_code == 0 and ending(late) == "Left dark\n  n2: faulted\n  n3: crew at work\n"
+  })
+}
+
+// Gives the switches that lead to `ends` to Yard, which a strict drill can't command, as it also
+// gets a tie between two live feeders.
+fn with_yard(file: [u8], ends: [Str]) -> List<u8> {
+  var changed = copy file
+  for end in ends {
+    start = "\"to\": \"{end}\", \"controller\": "
+    changed = changed.replace(start + `"North"`, start + `"Yard"`)
+  }
+
+  tie = `{"name": "e1-w1", "from": "e1", "to": "w1", "controller": "Yard", "position": "open"}`
+  changed.replace(`"open"}` + "\n", `"open"}, ` + tie)
+}
+
+test "a plan says when --strict leaves out a crew's open" with scenarios {
+  file = with_yard(samples.town_json, ["n3"])
+  stdout = """
+    Fault on n2. Protection tripped north-breaker.
+
+    Plan
+      North: open n1-n2
+      North: open n3-n4
+      North: close north-breaker
+      West: close west-tie
+
+    Left dark
+      n2: faulted
+      n3: crew at work
+
+    Crews not known to be isolated
+      n3: n2-n3 is closed
+
+    """
+  expect_report(file, "plan net.json --fault n2 --crew n3 --strict", CommandResult {
+    exit_code: 1,
+    stdout,
+  })
+}
+
+test "a crew is listed just when a switch at its own segment is left closed" with scenarios {
+  (options, exit_code, expected) = each(
+    ("--crew n3", 0, "n3: crew at work\n"),
+    ("--crew n4 --strict", 1, "n3: not known to be isolated from the fault\n  n4: crew at work\n"),
+    (
+      "--crew n2 --strict",
+      1,
+      "n3: not known to be isolated from the fault\n\nCrews not known to be isolated\n  n2: n2-n3 is closed\n",
+    ),
+  )
+  with_drill(() => {
+    scenarios.write_file("net.json", with_yard(samples.town_json, ["n3"]))
+    ended = run_command("plan net.json --fault n2 {options}")
+    expect ended.exit_code == exit_code
+    expect ending(ended) == "Left dark\n  n2: faulted\n  {expected}"
+  })
+}
+
+test "crews are listed once each in the file's order, and a switch between two for both"
+    with scenarios {
+  file = with_yard(samples.town_json, ["n3", "n4"])
+  stdout = """
+    Fault on n1. Protection tripped north-breaker.
+
+    Plan
+      North: open n1-n2
+
+    Left dark
+      n1: faulted
+      n2: not known to be isolated from a crew
+      n3: crew at work
+      n4: crew at work
+
+    Crews not known to be isolated
+      n3: n2-n3 is closed
+      n3: n3-n4 is closed
+      n4: n3-n4 is closed
+
+    """
+  expect_report(
+    file,
+    "plan net.json --fault n1 --crew n4 --crew n3 --crew n4 --strict",
+    CommandResult { exit_code: 1, stdout },
+  )
+}
+
+test "crews that aren't isolated come before the loads" with scenarios {
+  with_drill(() => {
+    scenarios.write_file("net.json", with_yard(samples.split_json, ["n3"]))
+    ended = run_command("plan net.json --fault n2 --crew n3 --strict")
+    expect ended.exit_code == 1
+    expect ending(ended) == """
+      Left dark
+        n2: faulted
+        n3: crew at work
+
+      Crews not known to be isolated
+        n3: n2-n3 is closed
+
+      Load
+        north: 100 of 1500 kW
+        east: 500 of 1200 kW
+        west: 900 of 900 kW
+
+      Without power: 500 kW
+
+      """
   })
 }
 

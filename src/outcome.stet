@@ -1,6 +1,7 @@
 // What each segment is left with when the drill ends.
 import ./board { Board, is_dead, opening_joins_nothing }
 import ./feed { State, are_joined, feed, known_closed }
+import ./network { NodeId, SwitchId }
 import ./shortfall { unlimited_closes }
 
 pub type Supply =
@@ -88,6 +89,40 @@ fn but_for_capacities(board: Board) -> List<State> {
 // Whether every segment but the faulted one and the crews' is known to have power.
 pub fn is_restored(supplies: [Supply]) -> Bool {
   supplies.all(supply => supply is :fed | :dark(:faulted) | :dark(:crew_at_work))
+}
+
+// A switch at a crew's segment that isn't known to be open.
+pub data Exposure { crew: NodeId, switch: SwitchId, state: State }
+
+// Each of those, by the file's order of segments and then of switches.
+pub fn exposures(board: Board) -> List<Exposure> {
+  claim every exposure: Exposure { result.has(exposure) == is_exposure(board, exposure) }
+
+  states = board.states()
+  crews = Set.of(board.crews)
+  var found = List<Exposure>()
+  for id, switch in board.grid.switches {
+    invariant every exposure: Exposure {
+      found.has(exposure) == (exposure.switch < id and is_exposure(board, exposure))
+    }
+
+    if states[id] is :open { continue }
+    for end in [switch.from, switch.to] {
+      if crews.has(end) {
+        found.push(Exposure { crew: end, switch: id, state: states[id] })
+      }
+    }
+  }
+
+  found.sorted_by(exposure => exposure.crew)
+}
+
+spec fn is_exposure(board: Board, exposure: Exposure) -> Bool {
+  switch = board.grid.switches.get(exposure.switch) else return false
+  board.crews.has(exposure.crew)
+    and (switch.from == exposure.crew or switch.to == exposure.crew)
+    and exposure.state == board.states()[exposure.switch]
+    and exposure.state is not :open
 }
 
 // The load of some segments. It's only an upper limit if one of them may be dark.

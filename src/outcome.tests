@@ -240,6 +240,7 @@ fn expect_best_ending(take board: Board, conducts: [Conduct], lags: [u8] = []) {
     with Controllers = edit controllers { run_safely(edit board) }
     ending = Ending(grid, fault, crews, is_strict, conducts, controllers)
     expect supplies(board) == ending.supplies()
+    expect exposures(board) == ending.exposures()
     expect ending.missed() == []
   }
 }

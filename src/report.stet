@@ -2,7 +2,7 @@
 import ./board { Board, Command }
 import ./drill { Event }
 import ./network { Network }
-import ./outcome { Cause, Figure, Supply, Tally }
+import ./outcome { Cause, Exposure, Figure, Supply, Tally }
 
 // The fault, the plan, and the heading that the timeline goes under.
 pub fn opening(board: Board, plan: [Command]) -> Text {
@@ -50,6 +50,15 @@ pub fn closing(grid: Network, supplies: [Supply]) -> Text {
   text = section("Left dark", dark)
   if unconfirmed.is_empty() { return text }
   "{text}\n{section("May be dark, since their power depends on an unknown switch", unconfirmed)}"
+}
+
+// The switches that keep crews from being isolated.
+pub fn unisolated_crews(grid: Network, exposures: [Exposure]) -> Text {
+  lines = exposures.map(exposure => {
+    "{grid.nodes[exposure.crew]}: {grid.switches[exposure.switch].name} is {exposure.state.name}"
+  })
+
+  section("Crews not known to be isolated", lines)
 }
 
 // Each source's load, and the load that's without power.
