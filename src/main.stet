@@ -240,6 +240,15 @@ fn show_plan(options: PlanOptions) -> Bool {
 
 // Returns whether every crew is isolated, and every other healthy segment has power.
 fn print_outcome(board: Board) -> Bool {
+  claim if result { outcome.are_crews_isolated(board, board.states()) }
+
+  // Unless they all are, the whole list is printed.
+  claim outcome.are_crews_isolated(board, board.states())
+    or (last outcome.exposures returned listed
+      and last report.unisolated_crews(_, given) returned text
+      and given == listed
+      and Console.print(text) called)
+
   supplies = outcome.supplies(board)
   exposures = outcome.exposures(board)
   Console.print(report.closing(board.grid, supplies))
@@ -263,6 +272,8 @@ fn run_controller(name: Str) -> u8 {
 }
 
 fn main() -> u8 {
+  claim if result == 0 { print_outcome never returned false }
+
   // Otherwise the last `--fault` would win, and the drill would send power into the others.
   mode = cli.read<Mode>("drill", reject_repeats: true) catch e { return cli.report(e) }
   is_success = match mode {

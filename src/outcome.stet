@@ -1,6 +1,6 @@
 // What each segment is left with when the drill ends.
 import ./board { Board, is_dead, opening_joins_nothing }
-import ./feed { State, are_joined, feed, known_closed }
+import ./feed { State, are_joined, feed, is_division, known_closed }
 import ./network { NodeId, SwitchId }
 import ./shortfall { unlimited_closes }
 
@@ -97,6 +97,7 @@ pub data Exposure { crew: NodeId, switch: SwitchId, state: State }
 // Each of those, by the file's order of segments and then of switches.
 pub fn exposures(board: Board) -> List<Exposure> {
   claim every exposure: Exposure { result.has(exposure) == is_exposure(board, exposure) }
+  claim result.is_empty() == are_crews_isolated(board, board.states())
 
   states = board.states()
   crews = Set.of(board.crews)
@@ -123,6 +124,13 @@ spec fn is_exposure(board: Board, exposure: Exposure) -> Bool {
     and (switch.from == exposure.crew or switch.to == exposure.crew)
     and exposure.state == board.states()[exposure.switch]
     and exposure.state is not :open
+}
+
+// Every switch at a crew's segment is open.
+pub spec fn are_crews_isolated(board: Board, states: [State]) -> Bool {
+  every id, switch in board.grid.switches {
+    if board.crews.has(switch.from) or board.crews.has(switch.to) { states.get(id) == :open }
+  }
 }
 
 // The load of some segments. It's only an upper limit if one of them may be dark.
@@ -160,7 +168,26 @@ pub proof fn the_list_is_true(board: Board, real: [State]) {
   opening_joins_nothing(board.grid, real, known_closed(board.states()))
 }
 
-// A drill counts as a success just when every healthy segment with no crew is known to have power.
+// However the switches really stand, a crew that isn't listed is joined to nothing else.
+pub proof fn an_unlisted_crew_is_cut_off(board: Board, real: [State], crew: NodeId) {
+  require board.is_possible(real), board.crews.has(crew)
+  claim if exposures(board) returns listed and every each in listed { each.crew != crew } {
+    every node: Int { node == crew or not are_joined(board.grid, real, crew, node) }
+  }
+
+  prove every id, switch in board.grid.switches {
+    if (switch.from == crew or switch.to == crew) and real[id] is not :open {
+      is_exposure(board, Exposure { crew, switch: id, state: board.states()[id] })
+    }
+  }
+
+  side = range_list(0, board.grid.nodes.size).map(node => node == crew)
+  prove if exposures(board) returns listed and every each in listed { each.crew != crew } {
+    is_division(board.grid, real, side)
+  }
+}
+
+// Power counts as restored just when every healthy segment with no crew is known to have power.
 pub proof fn restored_means_all_but_the_fault_and_crews(board: Board) {
   claim if supplies(board) returns all {
     is_restored(all) == every node, _ in all {
