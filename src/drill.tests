@@ -1,6 +1,6 @@
 import sim
 import tasks
-import ./field { Conduct, FakeControllers, Field, Switchgear }
+import ./field { Conduct, Congested, FakeControllers, Field, Switchgear }
 import ./samples { command, east, faulted, north, town }
 
 const timing = Timing { timeout: 2s, grace: 5s }
@@ -172,5 +172,26 @@ test "however long the drill is held up, no answer is overlooked" (
   // A late controller answers within its grace, so it's never left owing an answer.
   for _, owed in controllers.unanswered {
     expect conducts[owed.switch] is :silent | :silent_and_stuck | :crash | :crash_and_stuck
+  }
+}
+
+test "however news piles up, all of it is heard, and only a slow controller times out" (
+  conducts: [Conduct; 10],
+  lags: List<u8>,
+  seed: u32,
+) {
+  // Each switch has its own controller, so that several have a command at once.
+  var board = faulted(samples.town_owned_by(List.filled_by(10, id => id)), each("n2", "n3"))
+  var congested = Congested(FakeControllers(conducts, lags), seed)
+  with Field = Switchgear(board) {
+    with Controllers = edit congested {
+      for event in run_safely(edit board) {
+        if event is :timed_out(controller) {
+          expect conducts[controller] is :late | :late_and_stuck | :silent | :silent_and_stuck
+        }
+      }
+    }
+
+    expect congested.unheard() == []
   }
 }

@@ -149,3 +149,49 @@ fn FakeControllers.finish(edit self, job: Job) -> List<News> {
     }
   }
 }
+
+// Controllers whose news reaches the drill a little at a time. The drill may also be paused just
+// before it listens, when its command hasn't left yet, and just after.
+pub type Congested {
+  controllers: FakeControllers,
+  rng: random.Rng,
+  outbox: List<(ControllerId, Command)> = [],
+  backlog: List<News> = [],
+}
+
+pub fn Congested.new(take controllers: FakeControllers, seed: u32) -> Congested {
+  Congested { controllers, rng: random.new(seed) }
+}
+
+pub Congested is Controllers {
+  fn is_running(edit self, controller: ControllerId) -> Bool { @controllers.is_running(controller) }
+
+  fn send(edit self, controller: ControllerId, command: Command) {
+    @outbox.push((controller, command))
+  }
+
+  fn receive(edit self, wait: Duration) -> Controllers.receive {
+    @maybe_pause()
+    for (controller, command) in replace(edit @outbox, []) { @controllers.send(controller, command) }
+    @gather(if @backlog.is_empty() { wait } else { 0s })
+    rest = @backlog.split_off(min(@rng.below(3), @backlog.size))
+    news = replace(edit @backlog, rest)
+    @maybe_pause()
+    :ok(news)
+  }
+}
+
+// All the news that the drill hasn't been given.
+pub fn Congested.unheard(edit self) -> List<News> {
+  @gather(0s)
+  @backlog
+}
+
+fn Congested.gather(edit self, wait: Duration) {
+  :ok(news) = @controllers.receive(wait) else panic("the fake always answers")
+  @backlog.extend(news)
+}
+
+fn Congested.maybe_pause(edit self) {
+  if @rng.below(4) == 0 { _ = tasks.sleep(1s * @rng.below(11)) }
+}
