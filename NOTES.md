@@ -47,8 +47,9 @@
 - An open that `--strict` holds back is treated like one that's stuck: the drill opens the next
   switches out, and restores what lies beyond them.
 - A controller has one command at a time, and gets no other while it's silent.
-- Pausing the output pauses the drill, and counts against no controller. An answer that's waiting when
-  the drill next listens is taken, and is only late if its timeout has already been recorded.
+- Pausing the output pauses the drill, and no pause counts against a controller, whose time starts when
+  its command has left. An answer is only late if its timeout has already been recorded, and the drill
+  doesn't end while an answer or an exit is waiting.
 - A warning names all the sources that may be joined to one another. It's given when a timeout or an
   exit makes such a group, or adds to one.
 - No drill starts if a controller takes over a minute to accept its list of switches.

@@ -14,8 +14,12 @@ pub port Controllers {
   // The command may not leave until the next `receive`.
   send(controller: ControllerId, command: Command)
 
-  // Returns all the news so far, and waits at most `wait` for there to be some.
+  // Waits at most `wait` for some news. It may leave more for the next call.
   receive(wait: Duration) within forever -> List<News>
+
+  // Whether `receive` has yet to return an answer or an exit that has already happened. It's only
+  // asked of a controller that isn't known to have exited.
+  has_news(controller: ControllerId) -> Bool
 }
 
 pub data Timing {
@@ -47,29 +51,31 @@ pub fn run(edit board: Board, timing: Timing, record: fn(Event)) {
     last Controllers.receive returned :ok(news) and news.has(:answered(controller, position))
   }
 
+  // Neither the clock nor what was last received shows that a controller is silent, since the drill
+  // may have been paused, and news may have piled up.
+  claim before Board.record_timeout(_, controller) {
+    last Controllers.has_news(controller) returned false
+  }
+
   // When each controller's latest command times out.
   var deadlines = List.filled(board.contacts.size, Clock.monotonic())
-
-  // When the drill last listened. Silence is judged by this and not by the clock, since answers may
-  // have come while the drill was printing or planning.
-  var heard_at = Clock.monotonic()
   var foresight = Foresight()
   loop {
     invariant board.follows_from(old board)
 
     step = send_next(edit board, edit foresight)
-    if step is some(:sent(command)) {
-      deadlines[board.owner(command.switch)] = Clock.monotonic() + timing.timeout
-    }
-
     wait = match step {
       some(_) => 0s
-      none => time_to_next_deadline(board, deadlines, timing.grace, heard_at) else break
+      none => time_to_next_deadline(board, deadlines, timing) else break
     }
 
-    // Recording can block, so it waits until the command has left.
+    // A command's time only starts once it has left. Recording can block, so that waits too.
     received = Controllers.receive(wait)
     heard_at = Clock.monotonic()
+    if step is some(:sent(command)) {
+      deadlines[board.owner(command.switch)] = heard_at + timing.timeout
+    }
+
     if step is some(event) { record(event) }
     match received {
       :ok(news) => for item in news { take_news(edit board, item, record) }
@@ -78,7 +84,9 @@ pub fn run(edit board: Board, timing: Timing, record: fn(Event)) {
     }
 
     for controller, deadline in deadlines {
-      if board.contacts[controller] is :awaited(_) and deadline <= heard_at {
+      if board.contacts[controller] is :awaited(_)
+          and deadline <= heard_at
+          and not Controllers.has_news(controller) {
         earlier = sources_in_doubt(board)
         board.record_timeout(controller)
         record(:timed_out(controller))
@@ -135,13 +143,9 @@ fn send_next(edit board: Board, edit foresight: Foresight) -> Event? {
   none
 }
 
-// Returns none if no answer is worth waiting for.
-fn time_to_next_deadline(
-  board: Board,
-  deadlines: [MonotonicTime],
-  grace: Duration,
-  heard_at: MonotonicTime,
-) -> Duration? {
+// Returns none if no answer is worth waiting for, and all the news has been heard. News that's
+// known to be there gets a real wait, which it cuts short, since a wait of 0s may not bring it.
+fn time_to_next_deadline(board: Board, deadlines: [MonotonicTime], timing: Timing) -> Duration? {
   proved require deadlines.size == board.contacts.size
   claim if board.is_waiting() { result is not none }
 
@@ -153,13 +157,19 @@ fn time_to_next_deadline(
     }
 
     match board.contacts[controller] {
-      :awaited(_) => waits.push(max(deadline - now, 0s))
-      :silent(_) => if deadline + grace > heard_at { waits.push(max(deadline + grace - now, 0s)) }
+      :awaited(_) if deadline > now => waits.push(deadline - now)
+      :awaited(_) => waits.push(if Controllers.has_news(controller) { timing.timeout } else { 0s })
+      :silent(_) => if deadline + timing.grace > now { waits.push(deadline + timing.grace - now) }
       :idle | :exited | :lost => {}
     }
   }
 
-  waits.min()
+  if waits.min() is some(wait) { return wait }
+  for controller, contact in board.contacts {
+    if not contact.has_exited() and Controllers.has_news(controller) { return timing.timeout }
+  }
+
+  none
 }
 
 fn take_news(edit board: Board, news: News, record: fn(Event)) {

@@ -122,6 +122,19 @@ pub FakeControllers is Controllers {
 
     :ok(news)
   }
+
+  fn has_news(edit self, controller: ControllerId) -> Bool {
+    now = Clock.monotonic()
+    has_news_of(@unsent_news, controller) or @jobs.any(job => {
+      job.controller == controller
+        and job.due <= now
+        and job.conduct is not :silent | :silent_and_stuck
+    })
+  }
+}
+
+fn has_news_of(news: [News], controller: ControllerId) -> Bool {
+  news.any(item => item is :answered(sender, _) | :exited(sender) and sender == controller)
 }
 
 fn FakeControllers.finish(edit self, job: Job) -> List<News> {
@@ -172,12 +185,19 @@ pub Congested is Controllers {
 
   fn receive(edit self, wait: Duration) -> Controllers.receive {
     @maybe_pause()
-    for (controller, command) in replace(edit @outbox, []) { @controllers.send(controller, command) }
+    for (controller, command) in replace(edit @outbox, []) {
+      @controllers.send(controller, command)
+    }
+
     @gather(if @backlog.is_empty() { wait } else { 0s })
     rest = @backlog.split_off(min(@rng.below(3), @backlog.size))
     news = replace(edit @backlog, rest)
     @maybe_pause()
     :ok(news)
+  }
+
+  fn has_news(edit self, controller: ControllerId) -> Bool {
+    has_news_of(@backlog, controller) or @controllers.has_news(controller)
   }
 }
 

@@ -122,6 +122,18 @@ test "a controller that has exited is sent nothing, and another stands in" with 
   })
 }
 
+test "an exit that comes with the last answer is heard before the drill ends" with scenarios {
+  with_drill(() => {
+    answer = `{"switch":"east-tie","position":"closed"}`
+    script = Script { steps: [:read_until(`"to"`), :stdout("{answer}\n")] }
+    Exec.register("/proc/self/exe", script, ["East"])
+    ended = run_command("run town.json --fault n1")
+    expect ended.exit_code == 0
+    expect story(ended)[3..5]
+      == ["East acknowledges: close east-tie", "East EXITED, so its switches stay as they are"]
+  })
+}
+
 test "an answer that fits no command counts for nothing" with scenarios {
   with_drill(() => {
     answer = each("done", `{"switch":"n2-n3","position":"open"}`)

@@ -102,6 +102,12 @@ pub Processes is Controllers {
 
     :ok(news)
   }
+
+  fn has_news(self, controller: ControllerId) -> Bool {
+    child = @children.child(controller) else return true
+    Exec.has_ended(child)
+      or (Exec.stream(child, :output) is some(output) and Net.peek(output) is :has_input)
+  }
 }
 
 fn Processes.read_answers(edit self, controller: ControllerId, take bytes: List<u8>) -> List<News> {
