@@ -1,0 +1,57 @@
+#!/usr/bin/env python3
+"""Checks that with a handful of ties, each command takes about as long as it does with one."""
+import json
+import os
+import re
+import subprocess
+
+# How many times as long it may take. Part of that is room for a busy machine.
+MARGIN = 2.5
+
+
+def switch(start, end, controller, position="closed"):
+    return {"name": f"{start}-{end}", "from": start, "to": end, "controller": controller, "position": position}
+
+
+def line_with_spurs(length, loads, ties):
+    """North feeds a line from s0, and each later segment hangs from the one `length` before it. A tie
+    is (segment, capacity)."""
+    segments = [f"s{at}" for at in range(len(loads))]
+    switches = [switch("north", "s0", "North")]
+    switches += [switch(segments[at - (1 if at <= length else length)], segments[at], f"c{at // 100}") for at in range(1, len(loads))]
+    capacities = {f"neighbour{number}": capacity for number, (_, capacity) in enumerate(ties)}
+    switches += [switch(source, segments[at], source, "open") for source, (at, _) in zip(capacities, ties)]
+    return {"sources": ["north", *capacities], "segments": segments, "switches": switches, "loads": dict(zip(segments, loads)), "capacities": capacities}
+
+
+def measure(mode, network):
+    """Returns the processor time for each command in the plan, and those commands."""
+    with open("ties.json", "w") as file:
+        json.dump(network, file)
+
+    before = os.times()
+    ended = subprocess.run([os.environ["PROGRAM"], *mode.split(), "ties.json", "--fault", "s0"], capture_output=True, text=True)
+    seconds = os.times().children_user - before.children_user
+    assert ended.returncode in [0, 1] and ended.stderr == "", ended.stderr
+    plan = re.findall(r"^  \w+: ((?:open|close) .*)", ended.stdout, re.MULTILINE)
+    return seconds / len(plan), plan
+
+
+def check(name, mode, length, loads, ties):
+    """Compares the ties with just the first of them, and returns their plan."""
+    # The machine's load can change between two measurements, so a bad pair is taken again.
+    for _ in range(3):
+        with_one, _ = measure(mode, line_with_spurs(length, loads, ties[:1]))
+        with_all, plan = measure(mode, line_with_spurs(length, loads, ties))
+        print(f"{name}, {mode}: {len(plan)} commands, which take {with_all / with_one:.1f} times as long", flush=True)
+        if with_all < MARGIN * with_one:
+            return plan
+
+    raise AssertionError(f"{name} is slow with {len(ties)} ties")
+
+
+# The first tie would take the whole line. Once that's shared, it takes back the spurs of its half.
+expected = ["open s0-s1", *(f"open s{at}-s{at + 10_000}" for at in range(1, 9_001)), "open s4999-s5000"]
+expected += ["close neighbour0-s1", "close neighbour1-s5000", *(f"close s{at}-s{at + 10_000}" for at in range(1, 5_000))]
+for mode in ["plan", "run --timeout 60s"]:
+    assert check("20,000 segments", mode, 10_000, [1] * 20_000, [(1, 10_000), (5_000, 6_000)]) == expected
