@@ -2,6 +2,7 @@
 """Checks that with a handful of ties, each command takes about as long as it does with one."""
 import json
 import os
+import random
 import re
 import subprocess
 
@@ -55,3 +56,16 @@ expected = ["open s0-s1", *(f"open s{at}-s{at + 10_000}" for at in range(1, 9_00
 expected += ["close neighbour0-s1", "close neighbour1-s5000", *(f"close s{at}-s{at + 10_000}" for at in range(1, 5_000))]
 for mode in ["plan", "run --timeout 60s"]:
     assert check("20,000 segments", mode, 10_000, [1] * 20_000, [(1, 10_000), (5_000, 6_000)]) == expected
+
+# The same happens on any such feeder, if the other ties have little to spare beyond the rest of the line.
+# A spur with a heavy segment in it needs a split of its own before it's taken back.
+rng = random.Random(1)
+for number in range(9):
+    length, mode = 2_500, ["plan", "plan --strict", "run --timeout 60s"][number % 3]
+    loads = [rng.randint(1, 9) for _ in range(2 * length + 1)]
+    loads += [rng.choice([1, 100_000]) if at % length < length // 2 else 0 for at in range(number // 3 * length)]
+    places = rng.sample(range(length // 3, 2 * length // 3), rng.randint(1, 5))
+    ties = [(1, sum(loads[1 : length + 1]))]
+    ties += [(at, sum(loads[at : length + 1]) + rng.randint(100, 1_000)) for at in places]
+    plan = check(f"feeder {number}", mode, length, loads, ties)
+    assert sum(command.startswith("close") for command in plan) > length // 5
