@@ -1,7 +1,7 @@
 // The control room's board: what's known about each switch while the fault is on the network.
 part proofs/board
 
-import ./capacity { has_room_to_close, load_of, load_on, room_to_close }
+import ./capacity { has_room, has_room_to_close, island_loads, load_of, load_on }
 import ./feed { Feed, State, are_joined, feed, is_division, is_rising, known_closed, state_at }
 import ./network { ControllerId, Network, NodeId, Position, Switch, SwitchId }
 
@@ -508,12 +508,16 @@ fn Board.is_safe_to_close(self, id: SwitchId) -> Bool {
     and found.sources(switch.from).size + found.sources(switch.to).size <= 1
     and not off_limits[switch.from]
     and not off_limits[switch.to]
-    and room_to_close(@grid, states)[id]
+    and has_room(@grid, states, found, island_loads(@grid, found), id)
 }
 
 fn Board.meets_unanswered_open(self, id: SwitchId) -> Bool {
   require id < @tracked.size
   claim result == @waits_on_an_open(id)
+
+  if not @contacts.any(contact => contact.unanswered() is some(Command { to: :open, .. })) {
+    return false
+  }
 
   switch = @grid.switches[id]
   found = feed(@grid, @tracked)

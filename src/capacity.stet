@@ -1,6 +1,6 @@
 // Adds up loads, and says whether a source can take more.
-import ./feed { Feed, State, are_joined, feed }
-import ./network { Network, NodeId, Switch }
+import ./feed { Feed, State, are_joined, is_feed_of }
+import ./network { Network, NodeId, Switch, SwitchId }
 
 pub spec fn load_of(grid: Network, node: Int) -> Int { grid.loads.get(node) else 0 }
 
@@ -22,25 +22,23 @@ pub spec fn has_room_to_close(grid: Network, states: [State], switch: Switch) ->
   }
 }
 
-// Whether each switch has room to close.
-pub fn room_to_close(grid: Network, states: [State]) -> List<Bool> {
-  require states.size == grid.switches.size
-  claim result.size == grid.switches.size
-    and every id, switch in grid.switches { result[id] == has_room_to_close(grid, states, switch) }
-
-  if not grid.has_capacities() { return List.filled(states.size, true) }
-
-  found = feed(grid, states)
-  totals = island_loads(grid, found)
-  prove every node in 0..grid.nodes.size {
-    totals[found.island(node)] == load_on(grid, states, node)
+// `totals` has the load of each island, by its number.
+pub spec fn are_loads_of(grid: Network, states: [State], found: Feed, totals: [Int]) -> Bool {
+  every node in 0..grid.nodes.size {
+    totals.get(found.island(node)) == load_on(grid, states, node)
   }
+}
 
-  grid.switches.map(switch => {
-    total = totals[found.island(switch.from)] + totals[found.island(switch.to)]
-    can_carry(grid, found.sources(switch.from), total)
-      and can_carry(grid, found.sources(switch.to), total)
-  })
+// Whether the switch has room to close, given the feed for `states` and the loads of its islands.
+pub fn has_room(grid: Network, states: [State], found: Feed, totals: [Int], id: SwitchId) -> Bool {
+  proved require id < grid.switches.size
+  proved require is_feed_of(grid, states, found) and are_loads_of(grid, states, found, totals)
+  claim result == has_room_to_close(grid, states, grid.switches[id])
+
+  switch = grid.switches[id]
+  total = totals[found.island(switch.from)] + totals[found.island(switch.to)]
+  can_carry(grid, found.sources(switch.from), total)
+    and can_carry(grid, found.sources(switch.to), total)
 }
 
 fn can_carry(grid: Network, sources: [NodeId], load: Int) -> Bool {

@@ -56,6 +56,21 @@ pub spec fn is_rising(nodes: [NodeId]) -> Bool {
   every at in 1..nodes.size { nodes[at - 1] < nodes[at] }
 }
 
+// `found` says just what's joined in these states, and which sources each node has.
+pub spec fn is_feed_of(grid: Network, states: [State], found: Feed) -> Bool {
+  found.islands.size == grid.nodes.size and every node in 0..grid.nodes.size {
+    (every other in 0..grid.nodes.size {
+      found.joins(node, other) == are_joined(grid, states, node, other)
+    })
+      and (every source: NodeId {
+        found.sources(node).has(source)
+          == (grid.is_source(source) and are_joined(grid, states, source, node))
+      })
+      and found.is_dead(node)
+        == every source in 0..grid.source_count { not are_joined(grid, states, source, node) }
+  }
+}
+
 // The feed function. A switch whose state is unknown counts as closed.
 pub fn feed(grid: Network, states: [State]) -> Feed {
   require states.size == grid.switches.size

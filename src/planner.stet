@@ -4,7 +4,7 @@
 // A drill ends because each switch moves at most twice. It's only opened while it's dead, closing
 // it makes it live for good, and one that fails isn't tried again.
 import ./board { Board, Command, is_dead }
-import ./capacity { room_to_close }
+import ./capacity { has_room, island_loads }
 import ./feed { Feed, State, feed, known_closed }
 import ./network { ControllerId, Switch, SwitchId }
 import ./splitter { Foresight, best_split }
@@ -169,7 +169,7 @@ fn restoring_closes(board: Board, states: [State]) -> List<Command> {
   possible = feed(board.grid, states)
   sure = feed(board.grid, known_closed(states))
   off_limits = board.off_limits(possible)
-  has_room = room_to_close(board.grid, states)
+  loads = island_loads(board.grid, possible)
 
   var breakers = List<Command>(), ties = List<Command>()
   for id, switch in board.grid.switches {
@@ -184,7 +184,8 @@ fn restoring_closes(board: Board, states: [State]) -> List<Command> {
       }
     }
 
-    if states[id] is not :open or not board.can_move(id) or not has_room[id] { continue }
+    if states[id] is not :open or not board.can_move(id) { continue }
+    if not has_room(board.grid, states, possible, loads, id) { continue }
     is_useful = [(switch.from, switch.to), (switch.to, switch.from)].any(((live, dead)) => {
       not sure.is_dead(live) and possible.is_dead(dead) and not off_limits[dead]
     })
