@@ -4,9 +4,10 @@
 // A drill ends because each switch moves at most twice. It's only opened while it's dead, closing
 // it makes it live for good, and one that fails isn't tried again.
 import ./board { Board, Command, is_dead }
-import ./capacity { has_room, island_loads }
+import ./capacity { has_room }
 import ./feed { Feed, State, feed, known_closed }
 import ./network { ControllerId, Switch, SwitchId }
+import ./snapshot { Snapshot }
 import ./splitter { Foresight, best_split }
 import ./survey { Survey }
 
@@ -71,19 +72,27 @@ pub fn proposals_with(board: Board, edit foresight: Foresight) -> List<Command> 
   }
 
   is_opening = board.contacts.any(contact => contact is :awaited(Command { to: :open, .. }))
-  wanted = if opens.is_empty() and not is_opening { restoring_closes(board, states) } else { opens }
-  splits = if opens.is_empty() { splitting_opens(board, edit foresight) } else { [] }
-  (held_back + wanted + splits).filter(
-    command => board.contacts[board.owner(command.switch)] is :idle
-  )
+  wanted = if opens.is_empty() and not is_opening {
+    snapshot = Snapshot(board)
+    restoring_closes(board, snapshot) + splitting_opens(board, snapshot, edit foresight)
+  } else {
+    opens
+  }
+
+  (held_back + wanted).filter(command => board.contacts[board.owner(command.switch)] is :idle)
 }
 
 // Any answer that's due could make a split needless, so this waits for them all.
-fn splitting_opens(board: Board, edit foresight: Foresight) -> List<Command> {
+fn splitting_opens(
+  board: Board,
+  take snapshot: Snapshot,
+  edit foresight: Foresight,
+) -> List<Command> {
+  proved require snapshot.states.size == board.tracked.size
   claim every command in result { has_not_failed(board, command) }
 
   if board.is_waiting() or not board.grid.has_capacities() { return [] }
-  var survey = Survey(board)
+  var survey = Survey(board, snapshot)
   split = best_split(board.grid, survey)
   if split.first() is some(switch) {
     foresight = Foresight.after_first(board, survey, split)
@@ -156,8 +165,8 @@ fn isolating_opens(board: Board, states: [State], barred: Set<ControllerId>) -> 
 
 // The closes that would take power from a live node to a dead and healthy area that fits. Breakers
 // come first, so that a feeder takes back what it can before its neighbours are asked.
-fn restoring_closes(board: Board, states: [State]) -> List<Command> {
-  proved require states == board.states()
+fn restoring_closes(board: Board, snapshot: Snapshot) -> List<Command> {
+  proved require snapshot.shows(board)
   claim every command in result { has_not_failed(board, command) }
   claim board.is_waiting() or every id, switch in board.grid.switches {
     close = Command { switch: id, to: :closed }
@@ -166,11 +175,7 @@ fn restoring_closes(board: Board, states: [State]) -> List<Command> {
     }
   }
 
-  possible = feed(board.grid, states)
-  sure = feed(board.grid, known_closed(states))
-  off_limits = board.off_limits(possible)
-  loads = island_loads(board.grid, possible)
-
+  Snapshot { states, areas: possible, sure, area_loads, off_limits, .. } = snapshot
   var breakers = List<Command>(), ties = List<Command>()
   for id, switch in board.grid.switches {
     invariant every command in breakers { has_not_failed(board, command) }
@@ -185,7 +190,7 @@ fn restoring_closes(board: Board, states: [State]) -> List<Command> {
     }
 
     if states[id] is not :open or not board.can_move(id) { continue }
-    if not has_room(board.grid, states, possible, loads, id) { continue }
+    if not has_room(board.grid, states, possible, area_loads, id) { continue }
     is_useful = [(switch.from, switch.to), (switch.to, switch.from)].any(((live, dead)) => {
       not sure.is_dead(live) and possible.is_dead(dead) and not off_limits[dead]
     })

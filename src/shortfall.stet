@@ -2,13 +2,14 @@
 import ./board { Board }
 import ./feed { State, feed }
 import ./network { ControllerId, Network, NodeId, SwitchId }
+import ./snapshot { Snapshot }
 import ./survey { Survey, find_barred }
 
 // The closes that the drill would go on to make if no source had a limit. This follows the power
 // outward, since planning afresh for each would be slow after a split with thousands of opens.
 pub fn unlimited_closes(board: Board) -> List<SwitchId> {
   grid = board.grid
-  survey = Survey(board)
+  survey = Survey(board, Snapshot(board))
   var states = copy survey.states, barred = survey.barred, closes = List<SwitchId>()
   var taken_areas = Set<Size>(), is_reached = List.filled(grid.nodes.size, false)
   var waiting =

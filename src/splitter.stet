@@ -4,6 +4,7 @@ import ./capacity { island_loads }
 import ./feed { State, feed }
 import ./halving { first_halving }
 import ./network { Network, NodeId, SwitchId }
+import ./snapshot { Snapshot }
 import ./survey { Survey }
 
 // The switches that the best split needs opened, in order. There are none if a whole area can be
@@ -40,7 +41,7 @@ pub fn Foresight.after_first(board: Board, survey: Survey, split: [SwitchId]) ->
   var length = 1
   while length < split.size {
     longer = min(2 * length, split.size)
-    later = Survey(board, opened: split[..longer - 1])
+    later = Survey(board, Snapshot(board, opened: split[..longer - 1]))
     if later.barred != survey.barred
         or later.has_area_that_fits()
         or first_halving(board.grid, later) is not none {

@@ -1,9 +1,9 @@
 // The dead areas, and the closes that lead into them, at a time when no answer is due.
 import graph
 import ./board { Board, Command }
-import ./capacity { island_loads }
-import ./feed { Feed, State, feed, known_closed }
+import ./feed { Feed, State }
 import ./network { ControllerId, Network, NodeId, SwitchId }
+import ./snapshot { Snapshot }
 
 // A close that could be sent, if what's behind it fitted.
 pub data Offer {
@@ -15,34 +15,25 @@ pub data Offer {
 
 pub data Survey {
   states: List<State>,
-  areas: Feed,
+  areas: Frozen<Feed>,
   area_loads: List<Int>,
   off_limits: List<Bool>,     // For each node, whether its area has the fault or a crew.
-  tracked: Feed,              // Where power could really flow, which an area may overstate.
+  tracked: Frozen<Feed>,      // Where power could really flow, which an area may overstate.
   barred: Set<ControllerId>,  // Those that a strict drill can't command.
   can_move: List<Bool>,       // For each switch.
   offers: List<Offer>,        // In the order that closes are tried.
   unsettled: List<NodeId>,    // An end of each switch that may yet open.
 }
 
-// The board as it would be once the switches in `opened` had been opened.
-pub fn Survey.new(board: Board, opened: [SwitchId] = []) -> Survey {
+pub fn Survey.new(board: Board, take snapshot: Snapshot) -> Survey {
+  proved require snapshot.states.size == board.tracked.size
   claim result.states.size == board.tracked.size and result.can_move.size == board.tracked.size
   claim every id, can_move in result.can_move {
     if can_move { not board.stuck.has(id) }
   }
 
   grid = board.grid
-  var states = board.states(), tracked = copy board.tracked
-  for id in opened {
-    states[id] = :open
-    tracked[id] = :open
-  }
-
-  areas = feed(grid, states)
-  area_loads = island_loads(grid, areas)
-  off_limits = board.off_limits(areas)
-  sure = feed(grid, known_closed(states))
+  Snapshot { states, areas, sure, tracked, area_loads, off_limits } = take snapshot
   barred = if board.is_strict { find_barred(grid, states, areas) } else { Set() }
   can_move =
     List.filled_by(states.size, id => board.can_move(id) and not barred.has(board.owner(id)))
@@ -65,17 +56,7 @@ pub fn Survey.new(board: Board, opened: [SwitchId] = []) -> Survey {
     grid.switches[switch].from
   })
 
-  Survey {
-    states,
-    areas,
-    area_loads,
-    off_limits,
-    tracked: feed(grid, tracked),
-    barred,
-    can_move,
-    offers,
-    unsettled,
-  }
+  Survey { states, areas, area_loads, off_limits, tracked, barred, can_move, offers, unsettled }
 }
 
 // Whether the node's island has no switch that may yet open, and so may be given power.
