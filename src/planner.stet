@@ -6,7 +6,7 @@
 import ./board { Board, Command, is_dead }
 import ./capacity { has_room }
 import ./feed { Feed, State, feed, known_closed }
-import ./network { ControllerId, Switch, SwitchId }
+import ./network { ControllerId, NodeId, Switch, SwitchId }
 import ./snapshot { Snapshot }
 import ./splitter { Foresight, best_split }
 import ./survey { Survey }
@@ -74,7 +74,11 @@ pub fn proposals_with(board: Board, edit foresight: Foresight) -> List<Command> 
   is_opening = board.contacts.any(contact => contact is :awaited(Command { to: :open, .. }))
   wanted = if opens.is_empty() and not is_opening {
     snapshot = Snapshot(board)
-    restoring_closes(board, snapshot) + splitting_opens(board, snapshot, edit foresight)
+    closes = restoring_closes(board, snapshot)
+
+    // With no switch unknown, only a strict drill refuses a close that fits.
+    will_close = not closes.is_empty() and not board.is_strict and not snapshot.states.has(:unknown)
+    if will_close { closes } else { closes + splitting_opens(board, snapshot, edit foresight) }
   } else {
     opens
   }
@@ -141,26 +145,33 @@ fn isolating_opens(board: Board, states: [State], barred: Set<ControllerId>) -> 
   proved require states.size == board.tracked.size
   claim every command in result { has_not_failed(board, command) }
 
-  all_opened = List.filled_by(states.size, id => {
-    if board.can_move(id) and not barred.has(board.owner(id)) { State.open } else { states[id] }
-  })
-
-  zones = feed(board.grid, all_opened)
-  is_in_a_zone = board.off_limits(zones)
-  power = feed(board.grid, board.tracked)
-
-  var opens = List<Command>()
-  for id, switch in board.grid.switches {
-    invariant every command in opens { has_not_failed(board, command) }
-
-    is_on_edge = (is_in_a_zone[switch.from] or is_in_a_zone[switch.to])
-      and not zones.joins(switch.from, switch.to)
-    if is_on_edge and states[id] is :closed and power.is_dead(switch.from) {
-      opens.push(Command { switch: id, to: :open })
+  // A node's zone is numbered by the segment that it grew from.
+  var zones: List<NodeId?> = List.filled(board.grid.nodes.size, none), edge = List<SwitchId>()
+  for start in [board.fault] + board.crews {
+    var stack: List<NodeId> = [start]
+    while stack.pop() is some(node) {
+      if zones[node] is not none { continue }
+      zones[node] = start
+      for id in board.grid.switches_at[node] {
+        if states[id] is :open { continue }
+        if not board.can_move(id) or barred.has(board.owner(id)) {
+          stack.push(board.grid.switches[id].other_end(node))
+        } else if states[id] is :closed {
+          edge.push(id)
+        }
+      }
     }
   }
 
-  opens
+  edge.retain(id => zones[board.grid.switches[id].from] != zones[board.grid.switches[id].to])
+  if edge.is_empty() { return [] }
+
+  edge.sort()
+  edge.dedup()
+  power = feed(board.grid, board.tracked)
+  edge
+    .filter(id => power.is_dead(board.grid.switches[id].from))
+    .map(switch => Command { switch, to: :open })
 }
 
 // The closes that would take power from a live node to a dead and healthy area that fits. Breakers
