@@ -332,6 +332,8 @@ pub fn Board.states(self) -> List<State> {
     result[id] == if @contacts[@owner(id)] is :silent(_) | :lost { :unknown } else { @tracked[id] }
   }
 
+  if not @contacts.any(contact => contact is :silent(_) | :lost) { return @tracked }
+
   List.filled_by(@tracked.size, id => {
     if @contacts[@owner(id)] is :silent(_) | :lost { State.unknown } else { @tracked[id] }
   })
