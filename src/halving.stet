@@ -7,17 +7,34 @@ import ./survey { Offer, Survey }
 pub fn first_halving(grid: Network, survey: Survey) -> SwitchId? {
   claim if result is some(id) { survey.can_move.get(id) == true }
 
+  offers = offers_worth_sharing(survey)
+  if offers.is_empty() { return none }
+
   var takers = List.filled(grid.nodes.size, Takers {})
-  for offer in survey.offers { takers[offer.segment].add(offer) }
+  for offer in offers { takers[offer.segment].add(offer) }
 
   var positions: List<Int?> = List.filled(grid.nodes.size, none), found = List<SwitchId>()
-  for offer in survey.offers {
+  for offer in offers {
     start = offer.segment
     if positions[start] is not none or not survey.is_settled(survey.areas, start) { continue }
     found.extend(halvings(walk_area(grid, survey, takers, start, edit positions)))
   }
 
   found.filter(id => survey.can_move[id]).min()
+}
+
+// The offers into areas that two sources have room for between them. No other area needs a walk.
+fn offers_worth_sharing(survey: Survey) -> List<Offer> {
+  var by_area = Map<Size, Takers>()
+  for offer in survey.offers {
+    by_area.get_or_insert(survey.areas.island(offer.segment), Takers {}).add(offer)
+  }
+
+  survey.offers.filter(offer => {
+    area = survey.areas.island(offer.segment)
+    some(Takers { best: some(best), next: some(next) }) = by_area.get(area) else return false
+    survey.area_loads[area] - best.spare <= next.spare
+  })
 }
 
 // The two sources with the most to spare, of those that have a close into some segments. If any two

@@ -89,32 +89,32 @@ fn edge_of_first_part(grid: Network, survey: Survey) -> List<SwitchId> {
     loads[blocks.island(offer.segment)] <= offer.spare and survey.is_settled(blocks, offer.segment)
   }) else return []
 
-  var closed = List<SwitchId>(), adjoining = List.filled(grid.nodes.size, List<NodeId>())
-  for id, switch in grid.switches {
-    invariant every each in closed { each < states.size and states[each] is :closed }
-
-    if states[id] is not :closed or not survey.areas.joins(first.segment, switch.from) { continue }
-    closed.push(id)
-    adjoining[blocks.island(switch.from)].push(switch.to)
-    adjoining[blocks.island(switch.to)].push(switch.from)
-  }
-
   // The spare capacity only shrinks, so a segment that doesn't fit needn't be tried again.
   var is_in_part = List.filled(grid.nodes.size, false), spare = first.spare, next = Heap<NodeId>()
+  var closed = List<SwitchId>()
   next.push(first.segment, (a, b) => a < b)
   while next.pop((a, b) => a < b) is some(segment) {
     block = blocks.island(segment)
-    if is_in_part[block] or loads[block] > spare or not survey.is_settled(blocks, segment) {
+    if is_in_part[segment] or loads[block] > spare or not survey.is_settled(blocks, segment) {
       continue
     }
 
-    is_in_part[block] = true
     spare -= loads[block]
-    for neighbour in adjoining[block] { next.push(neighbour, (a, b) => a < b) }
+    var stack: List<NodeId> = [segment]
+    while stack.pop() is some(node) {
+      if replace(edit is_in_part[node], true) { continue }
+      for id in grid.switches_at[node] {
+        neighbour = grid.switches[id].other_end(node)
+        if blocks.joins(node, neighbour) {
+          stack.push(neighbour)
+        } else if states[id] is :closed {
+          closed.push(id)
+          next.push(neighbour, (a, b) => a < b)
+        }
+      }
+    }
   }
 
-  closed.filter(id => {
-    switch = grid.switches[id]
-    is_in_part[blocks.island(switch.from)] != is_in_part[blocks.island(switch.to)]
-  })
+  closed.sort()
+  closed.filter(id => is_in_part[grid.switches[id].from] != is_in_part[grid.switches[id].to])
 }
