@@ -73,12 +73,7 @@ pub fn proposals_with(board: Board, edit foresight: Foresight) -> List<Command> 
 
   is_opening = board.contacts.any(contact => contact is :awaited(Command { to: :open, .. }))
   wanted = if opens.is_empty() and not is_opening {
-    snapshot = Snapshot(board)
-    closes = restoring_closes(board, snapshot)
-
-    // With no switch unknown, only a strict drill refuses a close that fits.
-    will_close = not closes.is_empty() and not board.is_strict and not snapshot.states.has(:unknown)
-    if will_close { closes } else { closes + splitting_opens(board, snapshot, edit foresight) }
+    restoring_commands(board, edit foresight)
   } else {
     opens
   }
@@ -86,7 +81,36 @@ pub fn proposals_with(board: Board, edit foresight: Foresight) -> List<Command> 
   (held_back + wanted).filter(command => board.contacts[board.owner(command.switch)] is :idle)
 }
 
-// Any answer that's due could make a split needless, so this waits for them all.
+// The closes that fit, and then the opens for a split if it may come to that. The interlock is slow
+// to refuse a close, so it's spared those of a barred controller while there's anything else to do.
+fn restoring_commands(board: Board, edit foresight: Foresight) -> List<Command> {
+  claim every command in result { has_not_failed(board, command) }
+  claim board.is_waiting() or has_each_restoring_close(board, result)
+
+  snapshot = Snapshot(board)
+  closes = restoring_closes(board, snapshot)
+  allowed = closes.filter(close => not snapshot.barred.has(board.owner(close.switch)))
+
+  // Any answer that's due could make a split needless, so a split waits for them all.
+  if board.is_waiting() { return allowed }
+
+  // With no switch unknown, the interlock has no other reason to refuse one.
+  if not allowed.is_empty() and not snapshot.states.has(:unknown) {
+    return allowed + closes.filter(close => snapshot.barred.has(board.owner(close.switch)))
+  }
+
+  closes + splitting_opens(board, snapshot, edit foresight)
+}
+
+spec fn has_each_restoring_close(board: Board, commands: [Command]) -> Bool {
+  every id, switch in board.grid.switches {
+    close = Command { switch: id, to: :closed }
+    if not board.stuck.has(id) and would_restore(board, switch) and board.may_send(close) {
+      commands.has(close)
+    }
+  }
+}
+
 fn splitting_opens(
   board: Board,
   take snapshot: Snapshot,
@@ -95,7 +119,7 @@ fn splitting_opens(
   proved require snapshot.states.size == board.tracked.size
   claim every command in result { has_not_failed(board, command) }
 
-  if board.is_waiting() or not board.grid.has_capacities() { return [] }
+  if not board.grid.has_capacities() { return [] }
   var survey = Survey(board, snapshot)
   split = best_split(board.grid, survey)
   if split.first() is some(switch) {
@@ -179,12 +203,7 @@ fn isolating_opens(board: Board, states: [State], barred: Set<ControllerId>) -> 
 fn restoring_closes(board: Board, snapshot: Snapshot) -> List<Command> {
   proved require snapshot.shows(board)
   claim every command in result { has_not_failed(board, command) }
-  claim board.is_waiting() or every id, switch in board.grid.switches {
-    close = Command { switch: id, to: :closed }
-    if not board.stuck.has(id) and would_restore(board, switch) and board.may_send(close) {
-      result.has(close)
-    }
-  }
+  claim board.is_waiting() or has_each_restoring_close(board, result)
 
   Snapshot { states, areas: possible, sure, area_loads, off_limits, .. } = snapshot
   var breakers = List<Command>(), ties = List<Command>()

@@ -2,8 +2,8 @@
 import ./board { Board }
 import ./feed { State, feed }
 import ./network { ControllerId, Network, NodeId, SwitchId }
-import ./snapshot { Snapshot }
-import ./survey { Survey, find_barred }
+import ./snapshot { Snapshot, find_barred }
+import ./survey { Survey }
 
 // The closes that the drill would go on to make if no source had a limit. This follows the power
 // outward, since planning afresh for each would be slow after a split with thousands of opens.

@@ -1,9 +1,10 @@
 // What the switches join at one moment. Working that out is most of the cost of choosing a command,
 // so it's done once for each choice.
+import graph
 import ./board { Board }
 import ./capacity { are_loads_of, island_loads }
 import ./feed { Feed, State, feed, is_feed_of, known_closed }
-import ./network { SwitchId }
+import ./network { ControllerId, Network, NodeId, SwitchId }
 
 // The three feeds are one and the same unless a switch is unknown.
 pub data Snapshot {
@@ -12,7 +13,8 @@ pub data Snapshot {
   sure: Frozen<Feed>,     // Counting them as open.
   tracked: Frozen<Feed>,  // Where power could really flow, which an area may overstate.
   area_loads: List<Int>,
-  off_limits: List<Bool>,  // For each node, whether its area has the fault or a crew.
+  off_limits: List<Bool>,     // For each node, whether its area has the fault or a crew.
+  barred: Set<ControllerId>,  // Those that a strict drill can't command.
 }
 
 pub spec fn Snapshot.shows(self, board: Board) -> Bool {
@@ -41,5 +43,29 @@ pub fn Snapshot.new(board: Board, opened: [SwitchId] = []) -> Snapshot {
   tracked = if tracked_states == states { areas } else { Frozen.of(feed(grid, tracked_states)) }
   area_loads = island_loads(grid, areas.value)
   off_limits = board.off_limits(areas.value)
-  Snapshot { states, areas, sure, tracked, area_loads, off_limits }
+  barred = if board.is_strict { find_barred(grid, states, areas) } else { Set() }
+  Snapshot { states, areas, sure, tracked, area_loads, off_limits, barred }
+}
+
+// The controllers whose open switches would join two sources, were they all unknown. The interlock
+// decides that, but it would go over the whole network for each one.
+pub fn find_barred(grid: Network, states: [State], areas: Feed) -> Set<ControllerId> {
+  // Each controller has its own numbers for the islands, so that only its own switches join them.
+  var numbers = Map<(ControllerId, NodeId), Size>(), sets = graph.UnionFind.new()
+  for id, switch in grid.switches {
+    if states[id] is not :open { continue }
+    from = copy numbers.get_or_insert((switch.controller, areas.island(switch.from)), numbers.size)
+    to = copy numbers.get_or_insert((switch.controller, areas.island(switch.to)), numbers.size)
+    _ = sets.union(from, to)
+  }
+
+  var live_sets = Set<Size>(), barred = Set<ControllerId>()
+  for (controller, island), number in numbers {
+    if areas.is_dead(island) { continue }
+    set = sets.find(number)
+    if live_sets.has(set) { barred.add(controller) }
+    live_sets.add(set)
+  }
+
+  barred
 }

@@ -1,8 +1,7 @@
 // The dead areas, and the closes that lead into them, at a time when no answer is due.
-import graph
 import ./board { Board, Command }
 import ./feed { Feed, State }
-import ./network { ControllerId, Network, NodeId, SwitchId }
+import ./network { ControllerId, NodeId, SwitchId }
 import ./snapshot { Snapshot }
 
 // A close that could be sent, if what's behind it fitted.
@@ -33,8 +32,7 @@ pub fn Survey.new(board: Board, take snapshot: Snapshot) -> Survey {
   }
 
   grid = board.grid
-  Snapshot { states, areas, sure, tracked, area_loads, off_limits } = take snapshot
-  barred = if board.is_strict { find_barred(grid, states, areas) } else { Set() }
+  Snapshot { states, areas, sure, tracked, area_loads, off_limits, barred } = take snapshot
   can_move =
     List.filled_by(states.size, id => board.can_move(id) and not barred.has(board.owner(id)))
 
@@ -69,27 +67,4 @@ pub fn Survey.has_area_that_fits(self) -> Bool {
     @area_loads[@areas.island(offer.segment)] <= offer.spare
       and @is_settled(@tracked, offer.segment)
   })
-}
-
-// The controllers whose open switches would join two sources, were they all unknown. The interlock
-// decides that, but it would go over the whole network for each one.
-pub fn find_barred(grid: Network, states: [State], areas: Feed) -> Set<ControllerId> {
-  // Each controller has its own numbers for the islands, so that only its own switches join them.
-  var numbers = Map<(ControllerId, NodeId), Size>(), sets = graph.UnionFind.new()
-  for id, switch in grid.switches {
-    if states[id] is not :open { continue }
-    from = copy numbers.get_or_insert((switch.controller, areas.island(switch.from)), numbers.size)
-    to = copy numbers.get_or_insert((switch.controller, areas.island(switch.to)), numbers.size)
-    _ = sets.union(from, to)
-  }
-
-  var live_sets = Set<Size>(), barred = Set<ControllerId>()
-  for (controller, island), number in numbers {
-    if areas.is_dead(island) { continue }
-    set = sets.find(number)
-    if live_sets.has(set) { barred.add(controller) }
-    live_sets.add(set)
-  }
-
-  barred
 }

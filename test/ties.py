@@ -14,12 +14,12 @@ def switch(start, end, controller, position="closed"):
     return {"name": f"{start}-{end}", "from": start, "to": end, "controller": controller, "position": position}
 
 
-def line_with_spurs(length, loads, ties):
+def line_with_spurs(length, loads, ties, owner):
     """North feeds a line from s0, and each later segment hangs from the one `length` before it. A tie
     is (segment, capacity)."""
     segments = [f"s{at}" for at in range(len(loads))]
     switches = [switch("north", "s0", "North")]
-    switches += [switch(segments[at - (1 if at <= length else length)], segments[at], f"c{at // 100}") for at in range(1, len(loads))]
+    switches += [switch(segments[at - (1 if at <= length else length)], segments[at], f"c{owner(at)}") for at in range(1, len(loads))]
     capacities = {f"neighbour{number}": capacity for number, (_, capacity) in enumerate(ties)}
     switches += [switch(source, segments[at], source, "open") for source, (at, _) in zip(capacities, ties)]
     return {"sources": ["north", *capacities], "segments": segments, "switches": switches, "loads": dict(zip(segments, loads)), "capacities": capacities}
@@ -38,12 +38,12 @@ def measure(mode, network):
     return seconds / len(plan), plan
 
 
-def check(name, mode, length, loads, ties):
+def check(name, mode, length, loads, ties, owner=lambda at: at // 100):
     """Compares the ties with just the first of them, and returns their plan."""
     # The machine's load can change between two measurements, so a bad pair is taken again.
     for _ in range(3):
-        with_one, _ = measure(mode, line_with_spurs(length, loads, ties[:1]))
-        with_all, plan = measure(mode, line_with_spurs(length, loads, ties))
+        with_one, _ = measure(mode, line_with_spurs(length, loads, ties[:1], owner))
+        with_all, plan = measure(mode, line_with_spurs(length, loads, ties, owner))
         print(f"{name}, {mode}: {len(plan)} commands, which take {with_all / with_one:.1f} times as long", flush=True)
         if with_all < MARGIN * with_one:
             return plan
@@ -69,3 +69,8 @@ for number in range(9):
     ties += [(at, sum(loads[at : length + 1]) + rng.randint(100, 1_000)) for at in places]
     plan = check(f"feeder {number}", mode, length, loads, ties)
     assert sum(command.startswith("close") for command in plan) > length // 5
+
+# The controller that parts the line then stands between two sources, so a strict drill can't have it
+# take back its spurs. With five controllers in all, that's hundreds of closes.
+plan = check("five controllers", "plan --strict", 5_000, [1] * 10_000, [(1, 5_000), (2_500, 3_000)], lambda at: at % 5)
+assert sum(command.startswith("close") for command in plan) > 1_000
