@@ -1,7 +1,7 @@
 // The control room's board: what's known about each switch while the fault is on the network.
 part proofs/board
 
-import ./capacity { has_room, has_room_to_close, island_loads, load_of, load_on }
+import ./capacity { has_room, has_room_to_close, island_loads, load_of, load_on, loads_of_a_feed }
 import ./feed { Feed, State, are_joined, feed, is_division, is_rising, known_closed, state_at }
 import ./network { ControllerId, Network, NodeId, Position, Switch, SwitchId }
 
@@ -506,11 +506,13 @@ fn Board.is_safe_to_close(self, id: SwitchId) -> Bool {
   proof closing_joins_only_its_ends(@grid, @tracked, id)
   proof counting_sources(@grid, states, switch.from, found.sources(switch.from))
   proof counting_sources(@grid, states, switch.to, found.sources(switch.to))
+  loads = island_loads(@grid, found)
+  proof loads_of_a_feed(@grid, states, found, loads)
   states[id] is :open
     and found.sources(switch.from).size + found.sources(switch.to).size <= 1
     and not off_limits[switch.from]
     and not off_limits[switch.to]
-    and has_room(@grid, states, found, island_loads(@grid, found), id)
+    and has_room(@grid, states, found, loads, id)
 }
 
 fn Board.meets_unanswered_open(self, id: SwitchId) -> Bool {

@@ -24,7 +24,7 @@ pub spec fn has_room_to_close(grid: Network, states: [State], switch: Switch) ->
 
 // `totals` has the load of each island, by its number.
 pub spec fn are_loads_of(grid: Network, states: [State], found: Feed, totals: [Int]) -> Bool {
-  every node in 0..grid.nodes.size {
+  found.islands.size == grid.nodes.size and every node in 0..grid.nodes.size {
     totals.get(found.island(node)) == load_on(grid, states, node)
   }
 }
@@ -72,4 +72,18 @@ pub fn island_loads(grid: Network, found: Feed) -> List<Int> {
 spec fn load_of_island(grid: Network, islands: [Size], island: Int, count: Int) -> Int {
   range_list(0, max(count, 0))
     .sum(each => if islands.get(each) == island { load_of(grid, each) } else { 0 })
+}
+
+pub proof fn loads_of_a_feed(grid: Network, states: [State], found: Feed, totals: [Int]) {
+  require is_feed_of(grid, states, found), totals.size == grid.nodes.size
+  require every island in found.islands { island < totals.size }
+  require every island, total in totals {
+    total == load_of_island(grid, found.islands, island, grid.nodes.size)
+  }
+
+  claim are_loads_of(grid, states, found, totals)
+
+  prove every node in 0..grid.nodes.size {
+    totals[found.island(node)] == load_on(grid, states, node)
+  }
 }

@@ -172,14 +172,21 @@ fn isolating_opens(board: Board, states: [State], barred: Set<ControllerId>) -> 
   // A node's zone is numbered by the segment that it grew from.
   var zones: List<NodeId?> = List.filled(board.grid.nodes.size, none), edge = List<SwitchId>()
   for start in [board.fault] + board.crews {
+    invariant every each in edge { each < states.size and not board.stuck.has(each) }
+
     var stack: List<NodeId> = [start]
     while stack.pop() is some(node) {
+      invariant every each in edge { each < states.size and not board.stuck.has(each) }
+
       if zones[node] is not none { continue }
       zones[node] = start
       for id in board.grid.switches_at[node] {
-        if states[id] is :open { continue }
+        invariant every each in edge { each < states.size and not board.stuck.has(each) }
+
+        neighbour = board.grid.switches[id].other_end(node)
+        if states[id] is :open or zones[neighbour] is not none { continue }
         if not board.can_move(id) or barred.has(board.owner(id)) {
-          stack.push(board.grid.switches[id].other_end(node))
+          stack.push(neighbour)
         } else if states[id] is :closed {
           edge.push(id)
         }
@@ -191,7 +198,7 @@ fn isolating_opens(board: Board, states: [State], barred: Set<ControllerId>) -> 
   if edge.is_empty() { return [] }
 
   edge.sort()
-  edge.dedup()
+  prove every each in edge { each < states.size and not board.stuck.has(each) }
   power = feed(board.grid, board.tracked)
   edge
     .filter(id => power.is_dead(board.grid.switches[id].from))

@@ -2,7 +2,7 @@
 // so it's done once for each choice.
 import graph
 import ./board { Board }
-import ./capacity { are_loads_of, island_loads }
+import ./capacity { are_loads_of, island_loads, loads_of_a_feed }
 import ./feed { Feed, State, feed, is_feed_of, known_closed }
 import ./network { ControllerId, Network, NodeId, SwitchId }
 
@@ -33,6 +33,8 @@ pub fn Snapshot.new(board: Board, opened: [SwitchId] = []) -> Snapshot {
   grid = board.grid
   var states = board.states(), tracked_states = copy board.tracked
   for id in opened {
+    invariant if opened.is_empty() { states == board.states() }
+
     states[id] = :open
     tracked_states[id] = :open
   }
@@ -42,6 +44,7 @@ pub fn Snapshot.new(board: Board, opened: [SwitchId] = []) -> Snapshot {
   sure = if sure_states == states { areas } else { Frozen.of(feed(grid, sure_states)) }
   tracked = if tracked_states == states { areas } else { Frozen.of(feed(grid, tracked_states)) }
   area_loads = island_loads(grid, areas.value)
+  proof loads_of_a_feed(grid, states, areas.value, area_loads)
   off_limits = board.off_limits(areas.value)
   barred = if board.is_strict { find_barred(grid, states, areas) } else { Set() }
   Snapshot { states, areas, sure, tracked, area_loads, off_limits, barred }

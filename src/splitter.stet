@@ -94,6 +94,8 @@ fn edge_of_first_part(grid: Network, survey: Survey) -> List<SwitchId> {
   var closed = List<SwitchId>()
   next.push(first.segment, (a, b) => a < b)
   while next.pop((a, b) => a < b) is some(segment) {
+    invariant every each in closed { survey.can_move.get(each) == true }
+
     block = blocks.island(segment)
     if is_in_part[segment] or loads[block] > spare or not survey.is_settled(blocks, segment) {
       continue
@@ -102,10 +104,15 @@ fn edge_of_first_part(grid: Network, survey: Survey) -> List<SwitchId> {
     spare -= loads[block]
     var stack: List<NodeId> = [segment]
     while stack.pop() is some(node) {
+      invariant every each in closed { survey.can_move.get(each) == true }
+
       if replace(edit is_in_part[node], true) { continue }
       for id in grid.switches_at[node] {
-        neighbour = grid.switches[id].other_end(node)
-        if blocks.joins(node, neighbour) {
+        invariant every each in closed { survey.can_move.get(each) == true }
+
+        switch = grid.switches[id]
+        neighbour = switch.other_end(node)
+        if blocks.joins(switch.from, switch.to) {
           stack.push(neighbour)
         } else if states[id] is :closed {
           closed.push(id)
