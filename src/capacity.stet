@@ -25,7 +25,7 @@ pub spec fn has_room_to_close(grid: Network, states: [State], switch: Switch) ->
 // `totals` has the load of each island, by its number.
 pub spec fn are_loads_of(grid: Network, states: [State], found: Feed, totals: [Int]) -> Bool {
   found.islands.size == grid.nodes.size and every node in 0..grid.nodes.size {
-    totals.get(found.island(node)) == load_on(grid, states, node)
+    totals.get(found.islands[node]) == load_on(grid, states, node)
   }
 }
 

@@ -58,15 +58,15 @@ pub spec fn is_rising(nodes: [NodeId]) -> Bool {
 
 // `found` says just what's joined in these states, and which sources each node has.
 pub spec fn is_feed_of(grid: Network, states: [State], found: Feed) -> Bool {
-  found.islands.size == grid.nodes.size and every node in 0..grid.nodes.size {
-    (every other in 0..grid.nodes.size {
-      found.joins(node, other) == are_joined(grid, states, node, other)
+  found.islands.size == grid.nodes.size and every node, island in found.islands {
+    sources = found.sources_by_island[island]
+    (every other, its_island in found.islands {
+      (island == its_island) == are_joined(grid, states, node, other)
     })
       and (every source: NodeId {
-        found.sources(node).has(source)
-          == (grid.is_source(source) and are_joined(grid, states, source, node))
+        sources.has(source) == (grid.is_source(source) and are_joined(grid, states, source, node))
       })
-      and found.is_dead(node)
+      and sources.is_empty()
         == every source in 0..grid.source_count { not are_joined(grid, states, source, node) }
   }
 }
