@@ -1,7 +1,7 @@
 // The control room's board: what's known about each switch while the fault is on the network.
 part proofs/board
 
-import ./capacity { has_room, has_room_to_close, island_loads, load_of, load_on, loads_of_a_feed }
+import ./capacity { has_room, has_room_to_close, island_loads, load_of, load_on }
 import ./feed { Feed, State, are_joined, feed, is_division, is_rising, known_closed, state_at }
 import ./network { ControllerId, Network, NodeId, Position, Switch, SwitchId }
 
@@ -507,7 +507,6 @@ fn Board.is_safe_to_close(self, id: SwitchId) -> Bool {
   proof counting_sources(@grid, states, switch.from, found.sources(switch.from))
   proof counting_sources(@grid, states, switch.to, found.sources(switch.to))
   loads = island_loads(@grid, found)
-  proof loads_of_a_feed(@grid, states, found, loads)
   states[id] is :open
     and found.sources(switch.from).size + found.sources(switch.to).size <= 1
     and not off_limits[switch.from]

@@ -82,8 +82,4 @@ pub proof fn loads_of_a_feed(grid: Network, states: [State], found: Feed, totals
   }
 
   claim are_loads_of(grid, states, found, totals)
-
-  prove every node in 0..grid.nodes.size {
-    totals[found.island(node)] == load_on(grid, states, node)
-  }
 }

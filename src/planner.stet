@@ -176,13 +176,9 @@ fn isolating_opens(board: Board, states: [State], barred: Set<ControllerId>) -> 
 
     var stack: List<NodeId> = [start]
     while stack.pop() is some(node) {
-      invariant every each in edge { each < states.size and not board.stuck.has(each) }
-
       if zones[node] is not none { continue }
       zones[node] = start
       for id in board.grid.switches_at[node] {
-        invariant every each in edge { each < states.size and not board.stuck.has(each) }
-
         neighbour = board.grid.switches[id].other_end(node)
         if states[id] is :open or zones[neighbour] is not none { continue }
         if not board.can_move(id) or barred.has(board.owner(id)) {

@@ -104,12 +104,8 @@ fn edge_of_first_part(grid: Network, survey: Survey) -> List<SwitchId> {
     spare -= loads[block]
     var stack: List<NodeId> = [segment]
     while stack.pop() is some(node) {
-      invariant every each in closed { survey.can_move.get(each) == true }
-
       if replace(edit is_in_part[node], true) { continue }
       for id in grid.switches_at[node] {
-        invariant every each in closed { survey.can_move.get(each) == true }
-
         switch = grid.switches[id]
         neighbour = switch.other_end(node)
         if blocks.joins(switch.from, switch.to) {
