@@ -940,3 +940,77 @@ test "the help describes --crew" with scenarios {
     expect run_command("{each("run", "plan")} --help").stdout.contains("--crew SEGMENT")
   })
 }
+
+test "a split may open switches that it closes again" with scenarios {
+  // A line from s0 to s10, with a spur from each of s1 to s9.
+  links =
+    List.filled_by(19, at => "s{if at < 10 { at } else { at - 9 }}-s{at + 1}:c{(at + 1) / 10}")
+  file = samples.sketched_json(
+    "north east=10 west=8",
+    List.filled_by(20, at => "s{at}=1").join(" "),
+    "north-s0:North {links.join(" ")} east-s1=east/s1:East west-s5=west/s5:West",
+  )
+  stdout = """
+    Fault on s0. Protection tripped north-s0.
+
+    Plan
+      c0: open s0-s1
+      c1: open s1-s11
+      c1: open s2-s12
+      c1: open s3-s13
+      c1: open s4-s14
+      c1: open s5-s15
+      c1: open s6-s16
+      c1: open s7-s17
+      c0: open s4-s5
+      East: close east-s1
+      West: close west-s5
+      c1: close s1-s11
+      c1: close s2-s12
+      c1: close s3-s13
+      c1: close s4-s14
+
+    Left dark
+      s0: faulted
+      s15: not enough spare capacity
+      s16: not enough spare capacity
+      s17: not enough spare capacity
+
+    Load
+      north: 0 kW
+      east: 8 of 10 kW
+      west: 8 of 8 kW
+
+    Without power: 4 kW
+
+    """
+  expect_report(file, "plan net.json --fault s0", CommandResult { exit_code: 1, stdout })
+}
+
+test "a small load that's first in the file keeps out a far larger one" with scenarios {
+  file = samples.sketched_json(
+    "north east=1000",
+    "f=0 a=1 b=1000",
+    "north-f:North f-a:North f-b:North east-a=east/a:East east-b=east/b:East",
+  )
+  stdout = """
+    Fault on f. Protection tripped north-f.
+
+    Plan
+      North: open f-a
+      North: open f-b
+      East: close east-a
+
+    Left dark
+      f: faulted
+      b: not enough spare capacity
+
+    Load
+      north: 0 kW
+      east: 1 of 1000 kW
+
+    Without power: 1000 kW
+
+    """
+  expect_report(file, "plan net.json --fault f", CommandResult { exit_code: 1, stdout })
+}
