@@ -73,7 +73,8 @@ test "a fault has to be on a segment" with scenarios {
 test "a second fault is refused, and not dropped" with scenarios {
   with_drill(() => {
     faults = each("--fault n1 --fault n2", "--fault=n2 --strict --fault=n1")
-    expect run_command("run town.json {faults}") == refusal("--fault was given twice (see --help)")
+    expect run_command("{each("run", "plan")} town.json {faults}")
+      == refusal("--fault was given twice (see --help)")
   })
 }
 
@@ -762,6 +763,7 @@ test "a crew that can't be honored is refused before any controller starts" with
     ("north", "there's no segment named north"),
     ("n3-n4", "there's no segment named n3-n4"),
     ("n3,n4", "there's no segment named n3,n4"),
+    ("e1", "e1 still has power, and the drill never cuts anyone off"),
     ("e2", "e2 still has power, and the drill never cuts anyone off"),
   )
   with_drill(() => {
@@ -1013,4 +1015,127 @@ test "a small load that's first in the file keeps out a far larger one" with sce
 
     """
   expect_report(file, "plan net.json --fault f", CommandResult { exit_code: 1, stdout })
+}
+
+test "a closed tie between two feeders is refused, though the trip would part them" with scenarios {
+  file = samples.town_json.replace(`"West", "position": "open"`, `"West", "position": "closed"`)
+  expect_report(
+    file,
+    "plan net.json --fault n2",
+    refusal("net.json: closed switches already join the sources north and west"),
+  )
+}
+
+test "a ring's breakers are closed before any tie, and a dead yard is picked up" with scenarios {
+  file = samples.sketched_json(
+    "north east",
+    "r1 r2 r3 yard e1",
+    """
+      east-tie=e1/r3:East r1-yard=r1/yard:North east-breaker=east-e1:East breaker-1=north-r1:North
+      r1-r2:North r2-r3:North breaker-2=r3-north:North
+      """,
+  )
+  stdout = """
+    Fault on r2. Protection tripped breaker-1, breaker-2.
+
+    Plan
+      North: open r1-r2
+      North: open r2-r3
+      North: close breaker-1
+      North: close breaker-2
+      North: close r1-yard
+
+    Left dark
+      r2: faulted
+
+    """
+  expect_report(file, "plan net.json --fault r2", CommandResult { stdout })
+}
+
+test "a split cuts a loop in two places" with scenarios {
+  file = samples.sketched_json(
+    "north east=200",
+    "f=50 a=100 b=100 c=100",
+    "north-breaker=north-f:North f-a:North a-b:North b-c:North c-a:North east-tie=east/a:East",
+  )
+  stdout = """
+    Fault on f. Protection tripped north-breaker.
+
+    Plan
+      North: open f-a
+      North: open b-c
+      North: open c-a
+      East: close east-tie
+
+    Left dark
+      f: faulted
+      c: not enough spare capacity
+
+    Load
+      north: 0 kW
+      east: 200 of 200 kW
+
+    Without power: 150 kW
+
+    """
+  expect_report(file, "plan net.json --fault f", CommandResult { exit_code: 1, stdout })
+}
+
+test "a strict drill leaves an area dark if one controller owns both its ties" with scenarios {
+  file = samples.town_json
+    .replace(`"East", "position": "open"`, `"Ties", "position": "open"`)
+    .replace(`"West", "position": "open"`, `"Ties", "position": "open"`)
+  stdout = """
+    Fault on n2. Protection tripped north-breaker.
+
+    Plan
+      North: open n1-n2
+      North: open n2-n3
+      North: close north-breaker
+
+    Left dark
+      n2: faulted
+      n3: no source could safely be switched to it
+      n4: no source could safely be switched to it
+
+    """
+  expect_report(file, "plan net.json --fault n2 --strict", CommandResult { exit_code: 1, stdout })
+}
+
+test "a strict drill splits short of a switch that it can't open" with scenarios {
+  // Yard has a tie between two live sources. So has North once a is live, as it owns the breaker.
+  (owner, cause) = each(
+    ("Line", "not enough spare capacity"),
+    ("North", "no source could safely be switched to it"),
+  )
+  file = samples.sketched_json(
+    "north east=300 west",
+    "f=50 a=100 b=100 c=100 d=100",
+    """
+      north-breaker=north-f:North f-a:North a-b:{owner} b-c:{owner} c-d:Yard east-tie=east/a:East
+      east-west=east/west:Yard
+      """,
+  )
+  stdout = """
+    Fault on f. Protection tripped north-breaker.
+
+    Plan
+      North: open f-a
+      {owner}: open b-c
+      East: close east-tie
+
+    Left dark
+      f: faulted
+      c: {cause}
+      d: {cause}
+
+    Load
+      north: 0 kW
+      east: 200 of 300 kW
+      west: 0 kW
+
+    Without power: 250 kW
+
+    """
+  expect_report(file, "plan net.json --fault f --strict", CommandResult { exit_code: 1, stdout })
 }

@@ -114,9 +114,10 @@ pub fn wired(source_count: Int, wires: [Wire], closed: [Int] = []) -> Network {
   network.parse(text) catch e { panic("{e}") }
 }
 
-// A network in a few words. "east=900 west" has a source with a capacity and one without, and
-// "a=100 b=50" has the segments and their loads. In "east-a:E a/b:N", the switch east-a is closed
-// and is E's, and a/b is open and is N's. "tie=a/b:N" gives that switch a name of its own.
+// A network in a few words. "east=900 west" has a source with a capacity and one without.
+// "a=100 b=50" has the segments and their loads, and "a b" makes a file with no loads. In
+// "east-a:E a/b:N", the switch east-a is closed and is E's, and a/b is open and is N's.
+// "tie=a/b:N" gives that switch a name of its own.
 pub fn sketched_json(sources: Str, segments: Str, switches: Str) -> Text {
   entries = switches.words().map(word => {
     (start, some(controller)) = word.cut(':') else panic("{word} has no controller")
@@ -133,14 +134,16 @@ pub fn sketched_json(sources: Str, segments: Str, switches: Str) -> Text {
       .finish()
   })
 
-  json.object()
-    .put("sources", sources.words().map(word => copy word.cut('=').0))
-    .put("segments", figures(segments).keys())
-    .put("loads", figures(segments))
-    .put("capacities", figures(sources))
+  wiring = json.object()
+    .put("sources", names_in(sources))
+    .put("segments", names_in(segments))
     .raw("switches", "[{entries.join(",")}]")
-    .finish()
+  if figures(segments).is_empty() and figures(sources).is_empty() { return wiring.finish() }
+
+  wiring.put("loads", figures(segments)).put("capacities", figures(sources)).finish()
 }
+
+fn names_in(words: Str) -> List<Text> { words.words().map(word => copy word.cut('=').0) }
 
 fn figures(words: Str) -> Map<Text, Int> {
   var found = Map<Text, Int>()
