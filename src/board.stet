@@ -439,24 +439,24 @@ pub fn Board.permit(edit self, command: Command) -> Bool {
 
   owner = @owner(command.switch)
   spec worst = if_nobody_answers(@grid, @tracked, @contacts.with_item_at(owner, :awaited(command)))
-  spec sure = known_closed(@tracked)
+  spec sure_states = known_closed(@tracked)
   proof closing_joins_only_its_ends(@grid, @tracked, command.switch)
   proof a_command_overloads_nothing(self, command)
   @tracked[command.switch] = :unknown
   @contacts[owner] = :awaited(command)
   proof opening_joins_nothing(@grid, worst, if_nobody_answers(@grid, @tracked, @contacts))
   prove every node in 0..@grid.nodes.size {
-    if not is_dead(@grid, sure, node) { @has_power(node) }
+    if not is_dead(@grid, sure_states, node) { @has_power(node) }
   } by {
     match command.to {
       :open => opening_a_dead_switch_cuts_nothing(
         @grid,
         old @tracked,
-        sure,
+        sure_states,
         known_closed(@tracked),
         command.switch,
       )
-      :closed => opening_joins_nothing(@grid, known_closed(@tracked), sure)
+      :closed => opening_joins_nothing(@grid, known_closed(@tracked), sure_states)
     }
   }
 
@@ -500,18 +500,18 @@ fn Board.is_safe_to_close(self, id: SwitchId) -> Bool {
 
   switch = @grid.switches[id]
   states = @states()
-  found = feed(@grid, states)
-  off_limits = @off_limits(found)
+  areas = feed(@grid, states)
+  off_limits = @off_limits(areas)
   proof opening_joins_nothing(@grid, states, @tracked)
   proof closing_joins_only_its_ends(@grid, @tracked, id)
-  proof counting_sources(@grid, states, switch.from, found.sources(switch.from))
-  proof counting_sources(@grid, states, switch.to, found.sources(switch.to))
-  loads = island_loads(@grid, found)
+  proof counting_sources(@grid, states, switch.from, areas.sources(switch.from))
+  proof counting_sources(@grid, states, switch.to, areas.sources(switch.to))
+  loads = island_loads(@grid, areas)
   states[id] is :open
-    and found.sources(switch.from).size + found.sources(switch.to).size <= 1
+    and areas.sources(switch.from).size + areas.sources(switch.to).size <= 1
     and not off_limits[switch.from]
     and not off_limits[switch.to]
-    and has_room(@grid, states, found, loads, id)
+    and has_room(@grid, states, areas, loads, id)
 }
 
 fn Board.meets_unanswered_open(self, id: SwitchId) -> Bool {
@@ -523,11 +523,11 @@ fn Board.meets_unanswered_open(self, id: SwitchId) -> Bool {
   }
 
   switch = @grid.switches[id]
-  found = feed(@grid, @tracked)
+  power = feed(@grid, @tracked)
   @contacts.any(contact => {
     some(Command { switch: opening, to: :open }) = contact.unanswered() else return false
     node = @grid.switches[opening].from
-    found.joins(node, switch.from) or found.joins(node, switch.to)
+    power.joins(node, switch.from) or power.joins(node, switch.to)
   })
 }
 

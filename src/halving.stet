@@ -1,5 +1,6 @@
 // Finds a switch that parts a dead area between two sources, in one walk of each area.
 import ./network { Network, NodeId, SwitchId }
+import ./snapshot { Snapshot }
 import ./survey { Offer, Survey }
 
 // The first switch in the file that parts a dead area in two, where each half would fit by a close
@@ -16,7 +17,8 @@ pub fn first_halving(grid: Network, survey: Survey) -> SwitchId? {
   var positions: List<Int?> = List.filled(grid.nodes.size, none), found = List<SwitchId>()
   for offer in offers {
     start = offer.segment
-    if positions[start] is not none or not survey.is_settled(survey.areas, start) { continue }
+    if positions[start] is not none { continue }
+    if not survey.is_settled(survey.snapshot.areas, start) { continue }
     found.extend(halvings(walk_area(grid, survey, takers, start, edit positions)))
   }
 
@@ -25,15 +27,16 @@ pub fn first_halving(grid: Network, survey: Survey) -> SwitchId? {
 
 // The offers into areas that two sources have room for between them. No other area needs a walk.
 fn offers_worth_sharing(survey: Survey) -> List<Offer> {
+  Snapshot { areas, area_loads, .. } = survey.snapshot
   var by_area = Map<Size, Takers>()
   for offer in survey.offers {
-    by_area.get_or_insert(survey.areas.island(offer.segment), Takers {}).add(offer)
+    by_area.get_or_insert(areas.island(offer.segment), Takers {}).add(offer)
   }
 
   survey.offers.filter(offer => {
-    area = survey.areas.island(offer.segment)
+    area = areas.island(offer.segment)
     some(Takers { best: some(best), next: some(next) }) = by_area.get(area) else return false
-    survey.area_loads[area] - best.spare <= next.spare
+    area_loads[area] - best.spare <= next.spare
   })
 }
 
@@ -93,7 +96,7 @@ fn walk_area(
     positions[node] = at
     var earliest = at
     for id in grid.switches_at[node] {
-      if survey.states[id] is :open or entry?.1 == id { continue }
+      if survey.snapshot.states[id] is :open or entry?.1 == id { continue }
       neighbour = grid.switches[id].other_end(node)
       match positions[neighbour] {
         some(position) => earliest = min(earliest, position)

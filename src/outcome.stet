@@ -3,6 +3,7 @@ import ./board { Board, is_dead, opening_joins_nothing }
 import ./feed { State, are_joined, feed, is_division, known_closed }
 import ./network { NodeId, SwitchId }
 import ./shortfall { unlimited_closes }
+import ./snapshot { Snapshot }
 
 pub type Supply =
   | fed
@@ -46,23 +47,21 @@ pub fn supplies(board: Board) -> List<Supply> {
     }
   }
 
-  states = board.states()
-  sure = feed(board.grid, known_closed(states))
-  tracked = feed(board.grid, board.tracked)
-  possible = feed(board.grid, states)
-  is_joined_to_crew = possible.joined_to(board.crews)
-  unlimited = feed(board.grid, but_for_capacities(board))
-  proof opening_joins_nothing(board.grid, board.tracked, known_closed(states))
+  snapshot = Snapshot(board)
+  unlimited = feed(board.grid, but_for_capacities(board, snapshot))
+  Snapshot { sure, areas, power, .. } = snapshot
+  is_joined_to_crew = areas.joined_to(board.crews)
+  proof opening_joins_nothing(board.grid, board.tracked, known_closed(board.states()))
   List.filled_by(board.grid.nodes.size, node => {
     if not sure.is_dead(node) {
       Supply.fed
-    } else if not tracked.is_dead(node) {
+    } else if not power.is_dead(node) {
       :unconfirmed
     } else if node == board.fault {
       :dark(:faulted)
     } else if board.crews.has(node) {
       :dark(:crew_at_work)
-    } else if possible.joins(board.fault, node) {
+    } else if areas.joins(board.fault, node) {
       :dark(:not_isolated)
     } else if is_joined_to_crew[node] {
       :dark(:joined_to_crew)
@@ -75,12 +74,13 @@ pub fn supplies(board: Board) -> List<Supply> {
 }
 
 // The states that the drill could go on to reach, if no source had a limit.
-fn but_for_capacities(board: Board) -> List<State> {
+fn but_for_capacities(board: Board, snapshot: Snapshot) -> List<State> {
+  proved require snapshot.states.size == board.tracked.size
   claim result.size == board.tracked.size
 
   var states = board.tracked
   if board.grid.has_capacities() {
-    for id in unlimited_closes(board) { states[id] = :closed }
+    for id in unlimited_closes(board, snapshot) { states[id] = :closed }
   }
 
   states

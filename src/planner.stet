@@ -13,9 +13,10 @@ import ./survey { Survey }
 
 // Closing the switch would take power from a node that surely has it to one that surely hasn't.
 pub spec fn would_restore(board: Board, switch: Switch) -> Bool {
-  sure = known_closed(board.states())
-  (not is_dead(board.grid, sure, switch.from) and is_dead(board.grid, board.states(), switch.to))
-    or (not is_dead(board.grid, sure, switch.to)
+  sure_states = known_closed(board.states())
+  (not is_dead(board.grid, sure_states, switch.from)
+      and is_dead(board.grid, board.states(), switch.to))
+    or (not is_dead(board.grid, sure_states, switch.to)
       and is_dead(board.grid, board.states(), switch.from))
 }
 
@@ -127,12 +128,12 @@ fn splitting_opens(
     return [Command { switch, to: :open }]
   }
 
-  if survey.barred.is_empty() { return [] }
+  if survey.snapshot.barred.is_empty() { return [] }
 
   // If a strict drill is holding back the only split, its opens go on the list to be reported.
-  survey.can_move = List.filled_by(survey.states.size, id => board.can_move(id))
+  survey.can_move = List.filled_by(survey.snapshot.states.size, id => board.can_move(id))
   best_split(board.grid, survey)
-    .filter(switch => survey.barred.has(board.owner(switch)))
+    .filter(switch => survey.snapshot.barred.has(board.owner(switch)))
     .map(switch => Command { switch, to: :open })
 }
 
@@ -208,7 +209,7 @@ fn restoring_closes(board: Board, snapshot: Snapshot) -> List<Command> {
   claim every command in result { has_not_failed(board, command) }
   claim board.is_waiting() or has_each_restoring_close(board, result)
 
-  Snapshot { states, areas: possible, sure, area_loads, off_limits, .. } = snapshot
+  Snapshot { states, sure, areas, area_loads, off_limits, .. } = snapshot
   var breakers = List<Command>(), ties = List<Command>()
   for id, switch in board.grid.switches {
     invariant every command in breakers { has_not_failed(board, command) }
@@ -223,9 +224,9 @@ fn restoring_closes(board: Board, snapshot: Snapshot) -> List<Command> {
     }
 
     if states[id] is not :open or not board.can_move(id) { continue }
-    if not has_room(board.grid, states, possible, area_loads, id) { continue }
+    if not has_room(board.grid, states, areas, area_loads, id) { continue }
     is_useful = [(switch.from, switch.to), (switch.to, switch.from)].any(((live, dead)) => {
-      not sure.is_dead(live) and possible.is_dead(dead) and not off_limits[dead]
+      not sure.is_dead(live) and areas.is_dead(dead) and not off_limits[dead]
     })
 
     prove if would_restore(board, switch) and board.may_close(id) { is_useful }
@@ -234,12 +235,12 @@ fn restoring_closes(board: Board, snapshot: Snapshot) -> List<Command> {
     closes.push(Command { switch: id, to: :closed })
   }
 
-  without_overtaking(board, possible, breakers + ties)
+  without_overtaking(board, areas, breakers + ties)
 }
 
 // A close that's only waiting for its controller to be free keeps its turn, so this leaves out any
 // later one for the same dead segments, or from the same source if that has a limit.
-fn without_overtaking(board: Board, possible: Feed, closes: [Command]) -> List<Command> {
+fn without_overtaking(board: Board, areas: Feed, closes: [Command]) -> List<Command> {
   claim every close in result { closes.has(close) }
   claim board.is_waiting() or result == closes
 
@@ -251,8 +252,8 @@ fn without_overtaking(board: Board, possible: Feed, closes: [Command]) -> List<C
 
     // A dead end has no sources, so it's always among these.
     contested = [switch.from, switch.to]
-      .filter(end => possible.sources(end).all(source => board.grid.capacities[source] is not none))
-      .map(end => possible.island(end))
+      .filter(end => areas.sources(end).all(source => board.grid.capacities[source] is not none))
+      .map(end => areas.island(end))
     if not contested.any(island => spoken_for.has(island)) { kept.push(close) }
     if board.contacts[switch.controller] is :awaited(_) { spoken_for.extend(contested) }
   }

@@ -7,17 +7,20 @@ import ./survey { Survey }
 
 // The closes that the drill would go on to make if no source had a limit. This follows the power
 // outward, since planning afresh for each would be slow after a split with thousands of opens.
-pub fn unlimited_closes(board: Board) -> List<SwitchId> {
+pub fn unlimited_closes(board: Board, take snapshot: Snapshot) -> List<SwitchId> {
+  proved require snapshot.states.size == board.tracked.size
+
   grid = board.grid
-  survey = Survey(board, Snapshot(board))
-  var states = copy survey.states, barred = survey.barred, closes = List<SwitchId>()
+  survey = Survey(board, snapshot)
+  Snapshot { states: start, areas, power, off_limits, .. } = survey.snapshot
+  var states = copy start, barred = survey.snapshot.barred, closes = List<SwitchId>()
   var taken_areas = Set<Size>(), is_reached = List.filled(grid.nodes.size, false)
   var waiting =
     Heap.of(survey.offers.map(offer => close_into(grid, offer.switch, offer.segment)), goes_first)
   var last_owner: ControllerId? = none
   while waiting.pop(goes_first) is some(Close { switch, segment, .. }) {
-    area = survey.areas.island(segment)
-    if taken_areas.has(area) or not survey.is_settled(survey.tracked, segment) { continue }
+    area = areas.island(segment)
+    if taken_areas.has(area) or not survey.is_settled(power, segment) { continue }
 
     // A controller's own closes never bar it, but another's may.
     owner = board.owner(switch)
@@ -31,8 +34,8 @@ pub fn unlimited_closes(board: Board) -> List<SwitchId> {
     closes.push(switch)
     states[switch] = :closed
     taken_areas.add(area)
-    for (onward, far) in open_switches_reached(grid, survey.states, segment, edit is_reached) {
-      if board.can_move(onward) and survey.areas.is_dead(far) and not survey.off_limits[far] {
+    for (onward, far) in open_switches_reached(grid, start, segment, edit is_reached) {
+      if board.can_move(onward) and areas.is_dead(far) and not off_limits[far] {
         waiting.push(close_into(grid, onward, far), goes_first)
       }
     }

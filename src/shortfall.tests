@@ -63,7 +63,8 @@ test "whatever goes wrong, the closes are those that the planner would make with
       })
     }
 
-    expect unlimited_closes(board) == planner.rehearse(edit twin).map(step => step.switch)
+    expect unlimited_closes(board, Snapshot(board))
+      == planner.rehearse(edit twin).map(step => step.switch)
     unlimited = supplies(twin)
     for node, supply in supplies(board) {
       if supply is :dark(cause) {

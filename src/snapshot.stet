@@ -6,12 +6,18 @@ import ./capacity { are_loads_of, island_loads, loads_of_a_feed }
 import ./feed { Feed, State, feed, is_feed_of, known_closed }
 import ./network { ControllerId, Network, NodeId, SwitchId }
 
-// The three feeds are one and the same unless a switch is unknown.
+// The three feeds are one and the same unless a switch is unknown. Whatever `sure` joins, `power`
+// joins too, and whatever that joins, `areas` does.
 pub data Snapshot {
+  // The board's states, in which all a silent controller's switches are unknown.
   states: List<State>,
-  areas: Frozen<Feed>,    // Counting unknown switches as closed.
-  sure: Frozen<Feed>,     // Counting them as open.
-  tracked: Frozen<Feed>,  // Where power could really flow, which an area may overstate.
+  sure: Frozen<Feed>,   // Counting those unknown switches as open.
+  areas: Frozen<Feed>,  // Counting them as closed.
+
+  // Where power could really flow, by the board's tracked states. Of the unknown switches, this
+  // counts as closed just those that have a command to answer.
+  power: Frozen<Feed>,
+
   area_loads: List<Int>,
   off_limits: List<Bool>,     // For each node, whether its area has the fault or a crew.
   barred: Set<ControllerId>,  // Those that a strict drill can't command.
@@ -21,6 +27,7 @@ pub spec fn Snapshot.shows(self, board: Board) -> Bool {
   @states == board.states()
     and is_feed_of(board.grid, @states, @areas.value)
     and is_feed_of(board.grid, known_closed(@states), @sure.value)
+    and is_feed_of(board.grid, board.tracked, @power.value)
     and are_loads_of(board.grid, @states, @areas.value, @area_loads)
     and @off_limits == board.off_limits(@areas.value)
 }
@@ -31,23 +38,23 @@ pub fn Snapshot.new(board: Board, opened: [SwitchId] = []) -> Snapshot {
   claim if opened.is_empty() { result.shows(board) }
 
   grid = board.grid
-  var states = board.states(), tracked_states = copy board.tracked
+  var states = board.states(), tracked = copy board.tracked
   for id in opened {
-    invariant if opened.is_empty() { states == board.states() }
+    invariant if opened.is_empty() { states == board.states() and tracked == board.tracked }
 
     states[id] = :open
-    tracked_states[id] = :open
+    tracked[id] = :open
   }
 
   sure_states = known_closed(states)
   areas = Frozen.of(feed(grid, states))
   sure = if sure_states == states { areas } else { Frozen.of(feed(grid, sure_states)) }
-  tracked = if tracked_states == states { areas } else { Frozen.of(feed(grid, tracked_states)) }
+  power = if tracked == states { areas } else { Frozen.of(feed(grid, tracked)) }
   area_loads = island_loads(grid, areas.value)
   proof loads_of_a_feed(grid, states, areas.value, area_loads)
   off_limits = board.off_limits(areas.value)
   barred = if board.is_strict { find_barred(grid, states, areas) } else { Set() }
-  Snapshot { states, areas, sure, tracked, area_loads, off_limits, barred }
+  Snapshot { states, sure, areas, power, area_loads, off_limits, barred }
 }
 
 // The controllers whose open switches would join two sources, were they all unknown. The interlock

@@ -42,7 +42,7 @@ pub fn Foresight.after_first(board: Board, survey: Survey, split: [SwitchId]) ->
   while length < split.size {
     longer = min(2 * length, split.size)
     later = Survey(board, Snapshot(board, opened: split[..longer - 1]))
-    if later.barred != survey.barred
+    if later.snapshot.barred != survey.snapshot.barred
         or later.has_area_that_fits()
         or first_halving(board.grid, later) is not none {
       break
@@ -77,7 +77,7 @@ pub fn Foresight.next_open(edit self, board: Board) -> SwitchId? {
 fn edge_of_first_part(grid: Network, survey: Survey) -> List<SwitchId> {
   claim every id in result { survey.can_move.get(id) == true }
 
-  states = survey.states
+  states = survey.snapshot.states
   blocks = feed(grid, List.filled_by(states.size, id => if survey.can_move[id] {
     State.open
   } else {

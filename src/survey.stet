@@ -1,7 +1,7 @@
 // The dead areas, and the closes that lead into them, at a time when no answer is due.
 import ./board { Board, Command }
-import ./feed { Feed, State }
-import ./network { ControllerId, NodeId, SwitchId }
+import ./feed { Feed }
+import ./network { NodeId, SwitchId }
 import ./snapshot { Snapshot }
 
 // A close that could be sent, if what's behind it fitted.
@@ -13,26 +13,22 @@ pub data Offer {
 }
 
 pub data Survey {
-  states: List<State>,
-  areas: Frozen<Feed>,
-  area_loads: List<Int>,
-  off_limits: List<Bool>,     // For each node, whether its area has the fault or a crew.
-  tracked: Frozen<Feed>,      // Where power could really flow, which an area may overstate.
-  barred: Set<ControllerId>,  // Those that a strict drill can't command.
-  can_move: List<Bool>,       // For each switch.
-  offers: List<Offer>,        // In the order that closes are tried.
-  unsettled: List<NodeId>,    // An end of each switch that may yet open.
+  snapshot: Snapshot,
+  can_move: List<Bool>,     // For each switch.
+  offers: List<Offer>,      // In the order that closes are tried.
+  unsettled: List<NodeId>,  // An end of each switch that may yet open.
 }
 
 pub fn Survey.new(board: Board, take snapshot: Snapshot) -> Survey {
   proved require snapshot.states.size == board.tracked.size
-  claim result.states.size == board.tracked.size and result.can_move.size == board.tracked.size
+  claim result.snapshot.states.size == board.tracked.size
+    and result.can_move.size == board.tracked.size
   claim every id, can_move in result.can_move {
     if can_move { not board.stuck.has(id) }
   }
 
   grid = board.grid
-  Snapshot { states, areas, sure, tracked, area_loads, off_limits, barred } = take snapshot
+  Snapshot { states, sure, areas, area_loads, off_limits, barred, .. } = snapshot
   can_move =
     List.filled_by(states.size, id => board.can_move(id) and not barred.has(board.owner(id)))
 
@@ -54,7 +50,7 @@ pub fn Survey.new(board: Board, take snapshot: Snapshot) -> Survey {
     grid.switches[switch].from
   })
 
-  Survey { states, areas, area_loads, off_limits, tracked, barred, can_move, offers, unsettled }
+  Survey { snapshot, can_move, offers, unsettled }
 }
 
 // Whether the node's island has no switch that may yet open, and so may be given power.
@@ -64,7 +60,7 @@ pub fn Survey.is_settled(self, islands: Feed, node: NodeId) -> Bool {
 
 pub fn Survey.has_area_that_fits(self) -> Bool {
   @offers.any(offer => {
-    @area_loads[@areas.island(offer.segment)] <= offer.spare
-      and @is_settled(@tracked, offer.segment)
+    @snapshot.area_loads[@snapshot.areas.island(offer.segment)] <= offer.spare
+      and @is_settled(@snapshot.power, offer.segment)
   })
 }
