@@ -317,6 +317,10 @@ pub fn Board.can_move(self, id: SwitchId) -> Bool {
   not @stuck.has(id) and @contacts[@owner(id)] is :idle | :awaited(_)
 }
 
+pub spec fn has_not_failed(board: Board, command: Command) -> Bool {
+  command.switch < board.tracked.size and not board.stuck.has(command.switch)
+}
+
 // Whether an answer is due from any controller.
 pub fn Board.is_waiting(self) -> Bool {
   claim result == any contact in @contacts { contact is :awaited(_) }

@@ -31,6 +31,10 @@ pub fn Switch.other_end(self, node: NodeId) -> NodeId {
   if node == @from { @to } else { @from }
 }
 
+fn Switch.is_at_a_source(self, source_count: Size) -> Bool {
+  @from < source_count or @to < source_count
+}
+
 // A node is a source or a segment. The sources come first.
 pub type Network {
   pub readonly nodes: List<Name>,
@@ -38,6 +42,7 @@ pub type Network {
   pub readonly switches: List<Switch>,
   pub readonly controllers: List<Name>,
   pub readonly switches_at: List<List<SwitchId>>,  // For each node.
+  pub readonly closing_order: List<SwitchId>,  // Every switch, in the order that closes are tried.
   pub readonly has_loads: Bool,
 
   // For each node. A source's load is 0, and so is every load if the file gives none.
@@ -52,6 +57,8 @@ pub type Network {
     switch.from < @nodes.size and switch.to < @nodes.size and switch.controller < @controllers.size
   }
 
+  claim every id: SwitchId { @closing_order.has(id) == (id < @switches.size) }
+
   // A command names its switch, so a name has to mean just one.
   claim every a, first in @switches {
     every b, second in @switches { a == b or first.name != second.name }
@@ -60,9 +67,7 @@ pub type Network {
 pub fn Network.is_source(self, node: Int) -> Bool { 0 <= node < @source_count }
 
 // A breaker is a switch at a source.
-pub fn Network.is_breaker(self, switch: Switch) -> Bool {
-  @is_source(switch.from) or @is_source(switch.to)
-}
+pub fn Network.is_breaker(self, switch: Switch) -> Bool { switch.is_at_a_source(@source_count) }
 
 pub fn Network.has_capacities(self) -> Bool { @capacities.any(capacity => capacity is not none) }
 
@@ -189,12 +194,14 @@ fn connect(file: NetworkFile) -> Network {
   }
 
   switches_at = switches_by_node(nodes.size, switches)
+  closing_order = order_of_closes(file.sources.size, switches)
   Network {
     nodes,
     source_count: file.sources.size,
     switches,
     controllers,
     switches_at,
+    closing_order,
     has_loads: file.loads is not none,
     loads: read_loads(file),
     capacities: read_capacities(file),
@@ -209,6 +216,15 @@ fn switches_by_node(node_count: Size, switches: [Switch]) -> List<List<SwitchId>
   }
 
   by_node
+}
+
+// Breakers come first, so that a feeder takes back what it can before its neighbours are asked.
+// Otherwise it's the file's order.
+fn order_of_closes(source_count: Size, switches: [Switch]) -> List<SwitchId> {
+  claim every id: SwitchId { result.has(id) == (id < switches.size) }
+
+  ids: List<SwitchId> = List.filled_by(switches.size, id => id)
+  ids.sorted_by(id => not switches[id].is_at_a_source(source_count))
 }
 
 fn read_loads(file: NetworkFile) -> List<Kilowatts> {

@@ -14,6 +14,10 @@ test "names become positions in the network's lists" {
   expect town.nodes[8] == "e2" and town.find_segment("n3") == 5
 }
 
+test "closes are tried with the breakers first, and otherwise in the file's order" {
+  expect samples.town().closing_order == [0, 4, 7, 1, 2, 3, 5, 6, 8, 9]
+}
+
 test "a source isn't a segment" {
   expect samples.town().find_segment(each("north", "west", "nowhere")) is none
 }

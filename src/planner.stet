@@ -3,22 +3,13 @@
 //
 // A drill ends because each switch moves at most twice. It's only opened while it's dead, closing
 // it makes it live for good, and one that fails isn't tried again.
-import ./board { Board, Command, is_dead }
-import ./capacity { has_room }
-import ./feed { Feed, State, feed, known_closed }
-import ./network { ControllerId, NodeId, Switch, SwitchId }
+import ./board { Board, Command, has_not_failed }
+import ./closes { has_each_restoring_close, restoring_closes, would_restore }
+import ./feed { State, feed }
+import ./network { ControllerId, NodeId, SwitchId }
 import ./snapshot { Snapshot }
 import ./splitter { Foresight, best_split }
 import ./survey { Survey }
-
-// Closing the switch would take power from a node that surely has it to one that surely hasn't.
-pub spec fn would_restore(board: Board, switch: Switch) -> Bool {
-  sure_states = known_closed(board.states())
-  (not is_dead(board.grid, sure_states, switch.from)
-      and is_dead(board.grid, board.states(), switch.to))
-    or (not is_dead(board.grid, sure_states, switch.to)
-      and is_dead(board.grid, board.states(), switch.from))
-}
 
 // The interlock would refuse every close that could restore power, unless that switch has failed.
 pub spec fn has_nothing_left_to_try(board: Board) -> Bool {
@@ -26,10 +17,6 @@ pub spec fn has_nothing_left_to_try(board: Board) -> Bool {
     board.stuck.has(id)
       or not (would_restore(board, switch) and board.may_send(Command { switch: id, to: :closed }))
   }
-}
-
-pub spec fn has_not_failed(board: Board, command: Command) -> Bool {
-  command.switch < board.tracked.size and not board.stuck.has(command.switch)
 }
 
 // The commands that are worth sending now, best first. Sending one may rule out the others.
@@ -101,15 +88,6 @@ fn restoring_commands(board: Board, edit foresight: Foresight) -> List<Command> 
   }
 
   closes + splitting_opens(board, snapshot, edit foresight)
-}
-
-spec fn has_each_restoring_close(board: Board, commands: [Command]) -> Bool {
-  every id, switch in board.grid.switches {
-    close = Command { switch: id, to: :closed }
-    if not board.stuck.has(id) and would_restore(board, switch) and board.may_send(close) {
-      commands.has(close)
-    }
-  }
 }
 
 fn splitting_opens(
@@ -200,63 +178,4 @@ fn isolating_opens(board: Board, states: [State], barred: Set<ControllerId>) -> 
   edge
     .filter(id => power.is_dead(board.grid.switches[id].from))
     .map(switch => Command { switch, to: :open })
-}
-
-// The closes that would take power from a live node to a dead and healthy area that fits. Breakers
-// come first, so that a feeder takes back what it can before its neighbours are asked.
-fn restoring_closes(board: Board, snapshot: Snapshot) -> List<Command> {
-  proved require snapshot.shows(board)
-  claim every command in result { has_not_failed(board, command) }
-  claim board.is_waiting() or has_each_restoring_close(board, result)
-
-  Snapshot { states, sure, areas, area_loads, off_limits, .. } = snapshot
-  var breakers = List<Command>(), ties = List<Command>()
-  for id, switch in board.grid.switches {
-    invariant every command in breakers { has_not_failed(board, command) }
-    invariant every command in ties { has_not_failed(board, command) }
-    invariant every done in 0..id {
-      close = Command { switch: done, to: :closed }
-      if not board.stuck.has(done)
-          and would_restore(board, board.grid.switches[done])
-          and board.may_send(close) {
-        breakers.has(close) or ties.has(close)
-      }
-    }
-
-    if states[id] is not :open or not board.can_move(id) { continue }
-    if not has_room(board.grid, states, areas, area_loads, id) { continue }
-    is_useful = [(switch.from, switch.to), (switch.to, switch.from)].any(((live, dead)) => {
-      not sure.is_dead(live) and areas.is_dead(dead) and not off_limits[dead]
-    })
-
-    prove if would_restore(board, switch) and board.may_close(id) { is_useful }
-    if not is_useful { continue }
-    edit closes = if board.grid.is_breaker(switch) { breakers } else { ties }
-    closes.push(Command { switch: id, to: :closed })
-  }
-
-  without_overtaking(board, areas, breakers + ties)
-}
-
-// A close that's only waiting for its controller to be free keeps its turn, so this leaves out any
-// later one for the same dead segments, or from the same source if that has a limit.
-fn without_overtaking(board: Board, areas: Feed, closes: [Command]) -> List<Command> {
-  claim every close in result { closes.has(close) }
-  claim board.is_waiting() or result == closes
-
-  var kept = List<Command>(), spoken_for = Set<Size>()
-  for at, close in closes {
-    invariant board.is_waiting() or (kept == closes[..at] and spoken_for.is_empty())
-
-    switch = board.grid.switches[close.switch]
-
-    // A dead end has no sources, so it's always among these.
-    contested = [switch.from, switch.to]
-      .filter(end => areas.sources(end).all(source => board.grid.capacities[source] is not none))
-      .map(end => areas.island(end))
-    if not contested.any(island => spoken_for.has(island)) { kept.push(close) }
-    if board.contacts[switch.controller] is :awaited(_) { spoken_for.extend(contested) }
-  }
-
-  kept
 }

@@ -15,10 +15,16 @@ pub fn unlimited_closes(board: Board, take snapshot: Snapshot) -> List<SwitchId>
   Snapshot { states: start, areas, power, off_limits, .. } = survey.snapshot
   var states = copy start, barred = survey.snapshot.barred, closes = List<SwitchId>()
   var taken_areas = Set<Size>(), is_reached = List.filled(grid.nodes.size, false)
-  var waiting =
-    Heap.of(survey.offers.map(offer => close_into(grid, offer.switch, offer.segment)), goes_first)
   var last_owner: ControllerId? = none
-  while waiting.pop(goes_first) is some(Close { switch, segment, .. }) {
+
+  var ranks = List.filled(grid.switches.size, 0)
+  for rank, id in grid.closing_order { ranks[id] = rank }
+
+  // The closes that power has reached, each as its place in the closing order and its dead end.
+  var waiting =
+    Heap.of(survey.offers.map(offer => (ranks[offer.switch], offer.segment)), (a, b) => a < b)
+  while waiting.pop((a, b) => a < b) is some((rank, segment)) {
+    switch = grid.closing_order[rank]
     area = areas.island(segment)
     if taken_areas.has(area) or not survey.is_settled(power, segment) { continue }
 
@@ -36,21 +42,13 @@ pub fn unlimited_closes(board: Board, take snapshot: Snapshot) -> List<SwitchId>
     taken_areas.add(area)
     for (onward, far) in open_switches_reached(grid, start, segment, edit is_reached) {
       if board.can_move(onward) and areas.is_dead(far) and not off_limits[far] {
-        waiting.push(close_into(grid, onward, far), goes_first)
+        waiting.push((ranks[onward], far), (a, b) => a < b)
       }
     }
   }
 
   closes
 }
-
-data Close { is_tie: Bool, switch: SwitchId, segment: NodeId }
-
-fn close_into(grid: Network, switch: SwitchId, segment: NodeId) -> Close {
-  Close { is_tie: not grid.is_breaker(grid.switches[switch]), switch, segment }
-}
-
-fn goes_first(a: Close, b: Close) -> Bool { (a.is_tie, a.switch) < (b.is_tie, b.switch) }
 
 // Marks all that closed switches surely join to `start`, and returns each open switch that leads
 // from there, with its far end.

@@ -33,8 +33,9 @@ pub fn Survey.new(board: Board, take snapshot: Snapshot) -> Survey {
     List.filled_by(states.size, id => board.can_move(id) and not barred.has(board.owner(id)))
 
   var offers = List<Offer>()
-  for id, switch in grid.switches {
+  for id in grid.closing_order {
     if states[id] is not :open or not can_move[id] { continue }
+    switch = grid.switches[id]
     if off_limits[switch.from] or off_limits[switch.to] { continue }
     for (live, segment) in [(switch.from, switch.to), (switch.to, switch.from)] {
       [source] = areas.sources(live) else continue
@@ -44,7 +45,6 @@ pub fn Survey.new(board: Board, take snapshot: Snapshot) -> Survey {
     }
   }
 
-  offers.sort_by(offer => not grid.is_breaker(grid.switches[offer.switch]))
   unsettled = board.contacts.filter_map(contact => {
     some(Command { switch, to: :open }) = contact.unanswered() else return none
     grid.switches[switch].from
