@@ -5,8 +5,7 @@
 // it makes it live for good, and one that fails isn't tried again.
 import ./board { Board, Command, has_not_failed }
 import ./closes { has_each_restoring_close, restoring_closes, would_restore }
-import ./feed { State, feed }
-import ./network { ControllerId, NodeId, SwitchId }
+import ./isolation { Isolation }
 import ./snapshot { Snapshot }
 import ./splitter { Foresight, best_split }
 import ./survey { Survey }
@@ -42,23 +41,7 @@ pub fn proposals_with(board: Board, edit foresight: Foresight) -> List<Command> 
     if board.can_move(switch) and board.would_permit(open) { return [open] }
   }
 
-  states = board.states()
-  var barred = Set<ControllerId>(), held_back = List<Command>()
-  var opens = isolating_opens(board, states, barred)
-
-  // A strict drill may refuse a controller every command. With no answer on its way to change that,
-  // isolate without it. Its opens stay on the list, so that the drill reports them.
-  while not board.is_waiting()
-      and not opens.is_empty()
-      and not opens.any(open => board.would_permit(open)) {
-    invariant every command in held_back { has_not_failed(board, command) }
-    invariant every command in opens { has_not_failed(board, command) }
-
-    for open in opens { barred.add(board.owner(open.switch)) }
-    held_back.extend(opens)
-    opens = isolating_opens(board, states, barred)
-  }
-
+  Isolation { opens, held_back } = Isolation(board)
   is_opening = board.contacts.any(contact => contact is :awaited(Command { to: :open, .. }))
   wanted = if opens.is_empty() and not is_opening {
     restoring_commands(board, edit foresight)
@@ -139,43 +122,4 @@ fn permit_first(edit board: Board, edit foresight: Foresight) -> Command? {
   }
 
   none
-}
-
-// The fault and each crew have a zone, which is all that can't be parted from them, so it grows
-// past a switch that's stuck or out of reach. These are the opens around each zone's edge, apart
-// from any that would cut off power.
-fn isolating_opens(board: Board, states: [State], barred: Set<ControllerId>) -> List<Command> {
-  proved require states.size == board.tracked.size
-  claim every command in result { has_not_failed(board, command) }
-
-  // A node's zone is numbered by the segment that it grew from.
-  var zones: List<NodeId?> = List.filled(board.grid.nodes.size, none), edge = List<SwitchId>()
-  for start in [board.fault] + board.crews {
-    invariant every each in edge { each < states.size and not board.stuck.has(each) }
-
-    var stack: List<NodeId> = [start]
-    while stack.pop() is some(node) {
-      if zones[node] is not none { continue }
-      zones[node] = start
-      for id in board.grid.switches_at[node] {
-        neighbour = board.grid.switches[id].other_end(node)
-        if states[id] is :open or zones[neighbour] is not none { continue }
-        if not board.can_move(id) or barred.has(board.owner(id)) {
-          stack.push(neighbour)
-        } else if states[id] is :closed {
-          edge.push(id)
-        }
-      }
-    }
-  }
-
-  edge.retain(id => zones[board.grid.switches[id].from] != zones[board.grid.switches[id].to])
-  if edge.is_empty() { return [] }
-
-  edge.sort()
-  prove every each in edge { each < states.size and not board.stuck.has(each) }
-  power = feed(board.grid, board.tracked)
-  edge
-    .filter(id => power.is_dead(board.grid.switches[id].from))
-    .map(switch => Command { switch, to: :open })
 }
