@@ -4,9 +4,9 @@ import ./snapshot { Snapshot }
 import ./survey { Offer, Survey }
 
 // The first switch in the file that parts a dead area in two, where each half would fit by a close
-// of its own, from two different sources.
-pub fn first_halving(grid: Network, survey: Survey) -> SwitchId? {
-  claim if result is some(id) { survey.can_move.get(id) == true }
+// of its own, from two different sources. `can_open` says which switches may be chosen.
+pub fn first_halving(grid: Network, survey: Survey, can_open: [Bool]) -> SwitchId? {
+  claim if result is some(id) { can_open.get(id) == true }
 
   offers = offers_worth_sharing(survey)
   if offers.is_empty() { return none }
@@ -22,7 +22,7 @@ pub fn first_halving(grid: Network, survey: Survey) -> SwitchId? {
     found.extend(halvings(walk_area(grid, survey, takers, start, edit positions)))
   }
 
-  found.filter(id => survey.can_move[id]).min()
+  found.filter(id => can_open[id]).min()
 }
 
 // The offers into areas that two sources have room for between them. No other area needs a walk.

@@ -75,7 +75,6 @@ pub fn supplies(board: Board) -> List<Supply> {
 
 // The states that the drill could go on to reach, if no source had a limit.
 fn but_for_capacities(board: Board, snapshot: Snapshot) -> List<State> {
-  proved require snapshot.states.size == board.tracked.size
   claim result.size == board.tracked.size
 
   var states = board.tracked

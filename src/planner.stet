@@ -7,8 +7,7 @@ import ./board { Board, Command, has_not_failed }
 import ./closes { has_each_restoring_close, restoring_closes, would_restore }
 import ./isolation { Isolation }
 import ./snapshot { Snapshot }
-import ./splitter { Foresight, best_split }
-import ./survey { Survey }
+import ./splitter { Foresight, splitting_opens }
 
 // The interlock would refuse every close that could restore power, unless that switch has failed.
 pub spec fn has_nothing_left_to_try(board: Board) -> Bool {
@@ -71,31 +70,6 @@ fn restoring_commands(board: Board, edit foresight: Foresight) -> List<Command> 
   }
 
   closes + splitting_opens(board, snapshot, edit foresight)
-}
-
-fn splitting_opens(
-  board: Board,
-  take snapshot: Snapshot,
-  edit foresight: Foresight,
-) -> List<Command> {
-  proved require snapshot.states.size == board.tracked.size
-  claim every command in result { has_not_failed(board, command) }
-
-  if not board.grid.has_capacities() { return [] }
-  var survey = Survey(board, snapshot)
-  split = best_split(board.grid, survey)
-  if split.first() is some(switch) {
-    foresight = Foresight.after_first(board, survey, split)
-    return [Command { switch, to: :open }]
-  }
-
-  if survey.snapshot.barred.is_empty() { return [] }
-
-  // If a strict drill is holding back the only split, its opens go on the list to be reported.
-  survey.can_move = List.filled_by(survey.snapshot.states.size, id => board.can_move(id))
-  best_split(board.grid, survey)
-    .filter(switch => survey.snapshot.barred.has(board.owner(switch)))
-    .map(switch => Command { switch, to: :open })
 }
 
 // The sequence that the drill would follow if every command succeeded before the next was sent.

@@ -8,8 +8,6 @@ import ./survey { Survey }
 // The closes that the drill would go on to make if no source had a limit. This follows the power
 // outward, since planning afresh for each would be slow after a split with thousands of opens.
 pub fn unlimited_closes(board: Board, take snapshot: Snapshot) -> List<SwitchId> {
-  proved require snapshot.states.size == board.tracked.size
-
   grid = board.grid
   survey = Survey(board, snapshot)
   Snapshot { states: start, areas, power, off_limits, .. } = survey.snapshot

@@ -1,21 +1,61 @@
 // Chooses where to split a dead area that's too much for any one source.
-import ./board { Board, Contact }
+import ./board { Board, Command, Contact, has_not_failed }
 import ./capacity { island_loads }
 import ./feed { State, feed }
 import ./halving { first_halving }
-import ./network { Network, NodeId, SwitchId }
+import ./network { ControllerId, Network, NodeId, SwitchId }
 import ./snapshot { Snapshot }
 import ./survey { Survey }
 
-// The switches that the best split needs opened, in order. There are none if a whole area can be
-// picked up, or if no split would help.
-pub fn best_split(grid: Network, survey: Survey) -> List<SwitchId> {
-  claim every id in result { survey.can_move.get(id) == true }
+// The next open of the best split. If a strict drill is holding back the only split, it's the opens
+// that are held back, so that the drill reports them.
+pub fn splitting_opens(
+  board: Board,
+  take snapshot: Snapshot,
+  edit foresight: Foresight,
+) -> List<Command> {
+  claim every command in result { has_not_failed(board, command) }
+
+  if not board.grid.has_capacities() { return [] }
+  survey = Survey(board, snapshot)
+  can_open = movable_switches(board, survey.snapshot.barred)
+  split = best_split(board.grid, survey, can_open)
+  switch = split.first() else return held_back_opens(board, survey)
+  foresight = Foresight.after_first(board, survey, can_open, split)
+  [Command { switch, to: :open }]
+}
+
+// What the barred controllers would be told to open, if a split could use their switches too.
+fn held_back_opens(board: Board, survey: Survey) -> List<Command> {
+  claim every command in result { has_not_failed(board, command) }
+
+  barred = survey.snapshot.barred
+  if barred.is_empty() { return [] }
+
+  best_split(board.grid, survey, movable_switches(board, barred: Set()))
+    .filter(switch => barred.has(board.owner(switch)))
+    .map(switch => Command { switch, to: :open })
+}
+
+// For each switch, whether it can move without a command to one of the `barred` controllers.
+fn movable_switches(board: Board, barred: Set<ControllerId>) -> List<Bool> {
+  claim result.size == board.tracked.size
+  claim every id, can_move in result {
+    if can_move { not board.stuck.has(id) }
+  }
+
+  List.filled_by(board.tracked.size, id => board.can_move(id) and not barred.has(board.owner(id)))
+}
+
+// The switches that the best split needs opened, in order, of those that `can_open` allows. There
+// are none if a whole area can be picked up, or if no split would help.
+fn best_split(grid: Network, survey: Survey, can_open: [Bool]) -> List<SwitchId> {
+  claim every id in result { can_open.get(id) == true }
 
   if survey.has_area_that_fits() { return [] }
-  if first_halving(grid, survey) is some(switch) { return [switch] }
+  if first_halving(grid, survey, can_open) is some(switch) { return [switch] }
 
-  edge_of_first_part(grid, survey)
+  edge_of_first_part(grid, survey, can_open)
 }
 
 // A part's edge can have thousands of switches, and choosing afresh for each would find the same
@@ -33,7 +73,12 @@ pub type Foresight {
 pub fn Foresight.new() -> Foresight { Foresight {} }
 
 // Foresees what follows the first open of `split`, which is the best for this board and its survey.
-pub fn Foresight.after_first(board: Board, survey: Survey, split: [SwitchId]) -> Foresight {
+pub fn Foresight.after_first(
+  board: Board,
+  survey: Survey,
+  can_open: [Bool],
+  split: [SwitchId],
+) -> Foresight {
   require not split.is_empty()
 
   // Once opens have made a better choice possible, more of them can't undo that. So if the last
@@ -44,7 +89,7 @@ pub fn Foresight.after_first(board: Board, survey: Survey, split: [SwitchId]) ->
     later = Survey(board, Snapshot(board, opened: split[..longer - 1]))
     if later.snapshot.barred != survey.snapshot.barred
         or later.has_area_that_fits()
-        or first_halving(board.grid, later) is not none {
+        or first_halving(board.grid, later, can_open) is not none {
       break
     }
 
@@ -74,11 +119,11 @@ pub fn Foresight.next_open(edit self, board: Board) -> SwitchId? {
 
 // Grows a part from the first close that can take anything, and returns the closed switches around
 // it. It grows by blocks, which are the groups of segments that can't be parted.
-fn edge_of_first_part(grid: Network, survey: Survey) -> List<SwitchId> {
-  claim every id in result { survey.can_move.get(id) == true }
+fn edge_of_first_part(grid: Network, survey: Survey, can_open: [Bool]) -> List<SwitchId> {
+  claim every id in result { can_open.get(id) == true }
 
   states = survey.snapshot.states
-  blocks = feed(grid, List.filled_by(states.size, id => if survey.can_move[id] {
+  blocks = feed(grid, List.filled_by(states.size, id => if can_open[id] {
     State.open
   } else {
     states[id]
@@ -94,7 +139,7 @@ fn edge_of_first_part(grid: Network, survey: Survey) -> List<SwitchId> {
   var closed = List<SwitchId>()
   next.push(first.segment, (a, b) => a < b)
   while next.pop((a, b) => a < b) is some(segment) {
-    invariant every each in closed { survey.can_move.get(each) == true }
+    invariant every each in closed { can_open.get(each) == true }
 
     block = blocks.island(segment)
     if is_in_part[segment] or loads[block] > spare or not survey.is_settled(blocks, segment) {

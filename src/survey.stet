@@ -14,27 +14,16 @@ pub data Offer {
 
 pub data Survey {
   snapshot: Snapshot,
-  can_move: List<Bool>,     // For each switch.
   offers: List<Offer>,      // In the order that closes are tried.
   unsettled: List<NodeId>,  // An end of each switch that may yet open.
 }
 
 pub fn Survey.new(board: Board, take snapshot: Snapshot) -> Survey {
-  proved require snapshot.states.size == board.tracked.size
-  claim result.snapshot.states.size == board.tracked.size
-    and result.can_move.size == board.tracked.size
-  claim every id, can_move in result.can_move {
-    if can_move { not board.stuck.has(id) }
-  }
-
   grid = board.grid
   Snapshot { states, sure, areas, area_loads, off_limits, barred, .. } = snapshot
-  can_move =
-    List.filled_by(states.size, id => board.can_move(id) and not barred.has(board.owner(id)))
-
   var offers = List<Offer>()
   for id in grid.closing_order {
-    if states[id] is not :open or not can_move[id] { continue }
+    if states[id] is not :open or not board.can_move(id) or barred.has(board.owner(id)) { continue }
     switch = grid.switches[id]
     if off_limits[switch.from] or off_limits[switch.to] { continue }
     for (live, segment) in [(switch.from, switch.to), (switch.to, switch.from)] {
@@ -50,7 +39,7 @@ pub fn Survey.new(board: Board, take snapshot: Snapshot) -> Survey {
     grid.switches[switch].from
   })
 
-  Survey { snapshot, can_move, offers, unsettled }
+  Survey { snapshot, offers, unsettled }
 }
 
 // Whether the node's island has no switch that may yet open, and so may be given power.
