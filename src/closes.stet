@@ -14,7 +14,7 @@ pub spec fn would_restore(board: Board, switch: Switch) -> Bool {
       and is_dead(board.grid, board.states(), switch.from))
 }
 
-pub spec fn has_each_restoring_close(board: Board, commands: [Command]) -> Bool {
+spec fn has_each_restoring_close(board: Board, commands: [Command]) -> Bool {
   every id, switch in board.grid.switches {
     close = Command { switch: id, to: :closed }
     if not board.stuck.has(id) and would_restore(board, switch) and board.may_send(close) {

@@ -3,7 +3,7 @@ import ./board { Board, Command }
 import ./feed { joined_sources, state_at }
 import ./network { ControllerId, NodeId, Position }
 import ./planner
-import ./splitter { Foresight }
+import ./shortcuts { Foresight }
 
 // An answer only ever follows a command, and nothing follows an exit.
 pub type News = answered(ControllerId, Position) | exited(ControllerId)
@@ -121,7 +121,7 @@ fn send_next(edit board: Board, edit foresight: Foresight) -> Event? {
 
   claim if result is none and not board.is_waiting() { planner.has_nothing_left_to_try(board) }
 
-  proposals = planner.proposals_with(board, edit foresight)
+  proposals = planner.proposals_with_foresight(board, edit foresight)
   for at, command in proposals {
     invariant identical(board, old board)
     invariant every refused in proposals[..at] { not board.may_send(refused) }

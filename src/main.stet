@@ -233,7 +233,7 @@ fn show_plan(options: PlanOptions) -> Bool {
   claim never uses programs
 
   var board = load(options.network, options.fault, options.crew, options.strict)
-  plan = planner.rehearse(edit board)
+  plan = planner.apply_plan(edit board)
   Console.print(report.fault_and_plan(board, plan))
   print_outcome(board)
 }

@@ -38,7 +38,7 @@ test "a strict drill works around a crew's open that it has to hold back" {
   grid = samples.sketched("east west", "f=0 c=0 a=0 b=0", "c-a:Q a-b:P east/b:E east/west:Q")
   var board = faulted(grid, "f", is_strict: true, crews: "c")
   expect described(board) == "open a-b, close east/b"
-  _ = rehearse(edit board)
+  _ = apply_plan(edit board)
   expect proposals(board) == [Command { switch: 0, to: :open }]
 }
 
@@ -95,7 +95,7 @@ test "a strict drill works around an open that it has to hold back" {
 
   var board = faulted(grid, "n4", is_strict: true)
   expect described(board) == "open s1, open s3, close s0, close s4"
-  _ = rehearse(edit board)
+  _ = apply_plan(edit board)
   expect proposals(board) == [Command { switch: 2, to: :open }]
 }
 

@@ -11,7 +11,7 @@ test "only a segment that a source could reach lacks capacity" {
   grid = sketched("east=1", "f=0 a=2 b=1 c=1 spur=1", "east/a:E a/b:B a/c:E f-spur:E")
   var board = faulted(grid, "f")
   board.record_exit(1)
-  _ = planner.rehearse(edit board)
+  _ = planner.apply_plan(edit board)
   expect supplies(board)[2..]
     == [:dark(:no_capacity), :dark(:no_safe_route), :dark(:no_capacity), :dark(:no_safe_route)]
 }
@@ -19,7 +19,7 @@ test "only a segment that a source could reach lacks capacity" {
 test "a segment that could only be reached through a crew's doesn't lack capacity" {
   grid = sketched("east=0", "f=0 a=1 crew=1 b=1", "east/a:E a-crew:E crew-b:E")
   var board = faulted(grid, "f", crews: "crew")
-  _ = planner.rehearse(edit board)
+  _ = planner.apply_plan(edit board)
   expect supplies(board)[2] == :dark(:no_capacity) and supplies(board)[4] == :dark(:no_safe_route)
 }
 
@@ -64,7 +64,7 @@ test "whatever goes wrong, the closes are those that the planner would make with
     }
 
     expect unlimited_closes(board, Snapshot(board))
-      == planner.rehearse(edit twin).map(step => step.switch)
+      == planner.apply_plan(edit twin).map(step => step.switch)
     unlimited = supplies(twin)
     for node, supply in supplies(board) {
       if supply is :dark(cause) {

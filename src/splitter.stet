@@ -1,9 +1,10 @@
 // Chooses where to split a dead area that's too much for any one source.
-import ./board { Board, Command, Contact, has_not_failed }
+import ./board { Board, Command, has_not_failed }
 import ./capacity { island_loads }
 import ./feed { State, feed }
 import ./halving { first_halving }
 import ./network { ControllerId, Network, NodeId, SwitchId }
+import ./shortcuts { Foresight }
 import ./snapshot { Snapshot }
 import ./survey { Survey }
 
@@ -56,65 +57,6 @@ fn best_split(grid: Network, survey: Survey, can_open: [Bool]) -> List<SwitchId>
   if first_halving(grid, survey, can_open) is some(switch) { return [switch] }
 
   edge_of_first_part(grid, survey, can_open)
-}
-
-// A part's edge can have thousands of switches, and choosing afresh for each would find the same
-// part every time. This keeps the opens that are sure to come next, for as long as each succeeds
-// and nothing else happens.
-pub type Foresight {
-  opens: List<SwitchId> = [],  // The next one is last.
-
-  // How the board has to look for that one.
-  tracked: List<State> = [],
-  contacts: List<Contact> = [],
-  stuck_count: Size = 0,
-}
-
-pub fn Foresight.new() -> Foresight { Foresight {} }
-
-// Foresees what follows the first open of `split`, which is the best for this board and its survey.
-pub fn Foresight.after_first(
-  board: Board,
-  survey: Survey,
-  can_open: [Bool],
-  split: [SwitchId],
-) -> Foresight {
-  require not split.is_empty()
-
-  // Once opens have made a better choice possible, more of them can't undo that. So if the last
-  // open of a run is still the best choice, all those before it were too.
-  var length = 1
-  while length < split.size {
-    longer = min(2 * length, split.size)
-    later = Survey(board, Snapshot(board, opened: split[..longer - 1]))
-    if later.snapshot.barred != survey.snapshot.barred
-        or later.has_area_that_fits()
-        or first_halving(board.grid, later, can_open) is not none {
-      break
-    }
-
-    length = longer
-  }
-
-  var tracked = board.tracked
-  tracked[split[0]] = :open
-  Foresight {
-    opens: split[1..length].reversed(),
-    tracked,
-    contacts: board.contacts,
-    stuck_count: board.stuck.size,
-  }
-}
-
-// Takes the next open, if the board is as it was foreseen.
-pub fn Foresight.next_open(edit self, board: Board) -> SwitchId? {
-  if board.tracked != @tracked or board.contacts != @contacts or board.stuck.size != @stuck_count {
-    return none
-  }
-
-  switch = try @opens.pop()
-  @tracked[switch] = :open
-  switch
 }
 
 // Grows a part from the first close that can take anything, and returns the closed switches around

@@ -163,7 +163,7 @@ test "whatever happens between two choices, foresight doesn't change the second"
     if has_crews { board = samples.with_crews(board, edit rng) }
     var foresight = Foresight()
     for _ in 0..30 {
-      chosen = first_permitted(board, planner.proposals_with(board, edit foresight))
+      chosen = first_permitted(board, planner.proposals_with_foresight(board, edit foresight))
       expect chosen == first_permitted(board, planner.proposals(board))
       if chosen is some(command) { expect board.permit(command) }
 
