@@ -2,57 +2,13 @@
 part proofs/board
 
 import ./capacity { has_room, has_room_to_close, island_loads, load_of, load_on }
-import ./feed { Feed, State, are_joined, feed, is_division, is_rising, known_closed, state_at }
+import ./commands { Command, Contact }
+import ./feed {
+  Feed, State, are_joined, conducts_no_more, feed, find_joined_sources, has_one_source_at_most,
+  is_dead, is_division, is_fed_once_at_most, is_rising, known_closed, opening_joins_nothing,
+  state_at, touches,
+}
 import ./network { ControllerId, Network, NodeId, Position, Switch, SwitchId }
-
-pub data Command { switch: SwitchId, to: Position }
-
-pub fn Command.describe(self, grid: Network) -> Text {
-  verb = match @to {
-    :open => "open"
-    :closed => "close"
-  }
-
-  "{verb} {grid.switches[@switch].name}"
-}
-
-// A controller is given one command at a time.
-pub type Contact =
-  | idle
-  | awaited(Command)
-  | silent(Command)  // It timed out, and may yet answer.
-  | exited
-  | lost  // It exited without answering.
-
-pub fn Contact.unanswered(self) -> Command? {
-  claim (result is none) == (self is :idle | :exited | :lost)
-  claim if result is some(command) { self == :awaited(command) or self == :silent(command) }
-
-  match self {
-    :awaited(command) | :silent(command) => command
-    :idle | :exited | :lost => none
-  }
-}
-
-pub fn Contact.has_exited(self) -> Bool { self is :exited | :lost }
-
-pub spec fn has_one_source_at_most(grid: Network, states: [State]) -> Bool {
-  every a in 0..grid.source_count {
-    every b in 0..grid.source_count { a == b or not are_joined(grid, states, a, b) }
-  }
-}
-
-pub spec fn is_dead(grid: Network, states: [State], node: Int) -> Bool {
-  every source in 0..grid.source_count { not are_joined(grid, states, source, node) }
-}
-
-pub spec fn is_fed_once_at_most(grid: Network, states: [State], node: Int) -> Bool {
-  every a in 0..grid.source_count {
-    every b in 0..grid.source_count {
-      if are_joined(grid, states, a, node) and are_joined(grid, states, b, node) { a == b }
-    }
-  }
-}
 
 // The states once protection has tripped.
 pub spec fn starting_states(grid: Network, tripped: [SwitchId]) -> [State] {
@@ -629,26 +585,4 @@ fn is_cut_off(grid: Network, states: [State], node: NodeId) -> Bool {
   claim result == is_dead(grid, states, node)
 
   feed(grid, states).is_dead(node)
-}
-
-// Two sources that may be joined, if there are any.
-fn find_joined_sources(grid: Network, states: [State]) -> (NodeId, NodeId)? {
-  claim (result is none) == has_one_source_at_most(grid, states)
-
-  found = feed(grid, states)
-  for source in 0..grid.source_count {
-    if found.sources(source).first_where(other => other != source) is some(other) {
-      return (source, other)
-    }
-  }
-
-  none
-}
-
-// The node is joined to an end of the switch.
-pub spec fn touches(grid: Network, states: [State], id: Int, node: Int) -> Bool {
-  require 0 <= id < grid.switches.size
-
-  are_joined(grid, states, node, grid.switches[id].from)
-    or are_joined(grid, states, node, grid.switches[id].to)
 }

@@ -1,6 +1,6 @@
 import random
 import sim
-import ./board { Command }
+import ./commands { Command }
 import ./drill { Controllers, Event, Timing }
 import ./field { Conduct, FakeControllers, Field, Switchgear }
 import ./planner

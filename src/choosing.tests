@@ -1,6 +1,6 @@
 // A slow model of which command comes next, in the tickets' own words.
 // It's for a drill in which every command has been answered.
-import ./board { Command }
+import ./commands { Command }
 import ./network { Network, NodeId }
 
 pub data Scene {

@@ -1,7 +1,8 @@
 // Chooses the closes that would restore power.
-import ./board { Board, Command, has_not_failed, is_dead }
+import ./board { Board, has_not_failed }
 import ./capacity { has_room }
-import ./feed { Feed, known_closed }
+import ./commands { Command }
+import ./feed { Feed, is_dead, known_closed }
 import ./network { Switch }
 import ./snapshot { Snapshot }
 

@@ -1,5 +1,6 @@
 // Runs the drill. Each controller works on one command at a time, and they all work at once.
-import ./board { Board, Command }
+import ./board { Board }
+import ./commands { Command }
 import ./feed { joined_sources, state_at }
 import ./network { ControllerId, NodeId, Position }
 import ./planner

@@ -27,6 +27,32 @@ pub spec fn are_joined(grid: Network, states: [State], a: Int, b: Int) -> Bool {
   }
 }
 
+// The node is joined to an end of the switch.
+pub spec fn touches(grid: Network, states: [State], id: Int, node: Int) -> Bool {
+  require 0 <= id < grid.switches.size
+
+  are_joined(grid, states, node, grid.switches[id].from)
+    or are_joined(grid, states, node, grid.switches[id].to)
+}
+
+pub spec fn has_one_source_at_most(grid: Network, states: [State]) -> Bool {
+  every a in 0..grid.source_count {
+    every b in 0..grid.source_count { a == b or not are_joined(grid, states, a, b) }
+  }
+}
+
+pub spec fn is_dead(grid: Network, states: [State], node: Int) -> Bool {
+  every source in 0..grid.source_count { not are_joined(grid, states, source, node) }
+}
+
+pub spec fn is_fed_once_at_most(grid: Network, states: [State], node: Int) -> Bool {
+  every a in 0..grid.source_count {
+    every b in 0..grid.source_count {
+      if are_joined(grid, states, a, node) and are_joined(grid, states, b, node) { a == b }
+    }
+  }
+}
+
 // An island is a group of nodes that may be joined. It's numbered by one of them.
 pub type Feed { pub readonly islands: List<Size>, sources_by_island: List<List<NodeId>> }
   claim every island in @islands { island < @sources_by_island.size }
@@ -107,6 +133,20 @@ pub fn feed(grid: Network, states: [State]) -> Feed {
   Feed { islands, sources_by_island }
 }
 
+// Two sources that may be joined, if there are any.
+pub fn find_joined_sources(grid: Network, states: [State]) -> (NodeId, NodeId)? {
+  claim (result is none) == has_one_source_at_most(grid, states)
+
+  found = feed(grid, states)
+  for source in 0..grid.source_count {
+    if found.sources(source).first_where(other => other != source) is some(other) {
+      return (source, other)
+    }
+  }
+
+  none
+}
+
 // Each group of sources that may be joined to one another.
 pub fn joined_sources(grid: Network, states: [State]) -> List<List<NodeId>> {
   require states.size == grid.switches.size
@@ -184,4 +224,20 @@ fn find_islands(grid: Network, states: [State]) -> List<Size> {
   }
 
   islands
+}
+
+// Every switch that's open in `wider` is open in `states` too.
+pub spec fn conducts_no_more(states: [State], wider: [State]) -> Bool {
+  states.size == wider.size and every id in 0..wider.size {
+    if wider[id] is :open { states[id] is :open }
+  }
+}
+
+pub proof fn opening_joins_nothing(grid: Network, before: [State], after: [State]) {
+  require conducts_no_more(after, before)
+  claim every a: Int {
+    every b: Int {
+      if are_joined(grid, after, a, b) { are_joined(grid, before, a, b) }
+    }
+  }
 }

@@ -1,7 +1,8 @@
 // Simulated switchgear and controllers, which know where each switch really stands.
 import random
 import tasks
-import ./board { Board, Command }
+import ./board { Board }
+import ./commands { Command }
 import ./drill { Controllers, News }
 import ./network { ControllerId, Network, NodeId, Position }
 import ./samples

@@ -1,5 +1,6 @@
 // Chooses the opens that isolate the fault and the crews.
-import ./board { Board, Command, has_not_failed }
+import ./board { Board, has_not_failed }
+import ./commands { Command }
 import ./feed { State, feed }
 import ./network { ControllerId, NodeId, SwitchId }
 

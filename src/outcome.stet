@@ -1,6 +1,6 @@
 // What each segment is left with when the drill ends.
-import ./board { Board, is_dead, opening_joins_nothing }
-import ./feed { State, are_joined, feed, is_division, known_closed }
+import ./board { Board }
+import ./feed { State, are_joined, feed, is_dead, is_division, known_closed, opening_joins_nothing }
 import ./network { NodeId, SwitchId }
 import ./shortfall { unlimited_closes }
 import ./snapshot { Snapshot }

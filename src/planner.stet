@@ -6,8 +6,9 @@
 //
 // A drill ends because each switch moves at most twice. It's only opened while it's dead, closing
 // it makes it live for good, and one that fails isn't tried again.
-import ./board { Board, Command, has_not_failed }
+import ./board { Board, has_not_failed }
 import ./closes { restoring_closes, would_restore }
+import ./commands { Command }
 import ./isolation { Isolation }
 import ./shortcuts { Foresight }
 import ./snapshot { Snapshot }

@@ -6,7 +6,7 @@ import net
 import streams
 import system
 import tasks
-import ./board { Command }
+import ./commands { Command }
 import ./drill { Controllers, News }
 import ./network { ControllerId, Network }
 import ./protocol { Answer, Request, Setup }

@@ -1,5 +1,6 @@
 // The words that the operator reads.
-import ./board { Board, Command }
+import ./board { Board }
+import ./commands { Command }
 import ./drill { Event }
 import ./network { Network }
 import ./outcome { Cause, Exposure, Figure, Supply, Tally }

@@ -1,7 +1,8 @@
 // Networks for the tests.
 import json
 import random
-import ./board { Board, Command }
+import ./board { Board }
+import ./commands { Command }
 import ./network { Network, NodeId, Position }
 
 // north - n1 - n2 - n3 - n4, with a tie from east's feeder to n3, and one from west's to n4.

@@ -1,6 +1,7 @@
 // The planner's shortcuts. They're only for speed, and none of them is a rule: the first proposal
 // that the interlock permits is the same with them as without.
-import ./board { Board, Command, Contact, has_not_failed }
+import ./board { Board, has_not_failed }
+import ./commands { Command, Contact }
 import ./feed { State }
 import ./halving { first_halving }
 import ./network { SwitchId }

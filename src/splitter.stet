@@ -1,6 +1,7 @@
 // Chooses where to split a dead area that's too much for any one source.
-import ./board { Board, Command, has_not_failed }
+import ./board { Board, has_not_failed }
 import ./capacity { island_loads }
+import ./commands { Command }
 import ./feed { State, feed }
 import ./halving { first_halving }
 import ./network { ControllerId, Network, NodeId, SwitchId }

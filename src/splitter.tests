@@ -1,7 +1,8 @@
 import random
 import sim
-import ./board { Board, Command }
+import ./board { Board }
 import ./choosing { Scene }
+import ./commands { Command }
 import ./drill { Controllers, Timing }
 import ./field { Conduct, FakeControllers, Field, Switchgear }
 import ./network { Position }

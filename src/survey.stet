@@ -1,5 +1,6 @@
 // The dead areas, and the closes that lead into them, at a time when no answer is due.
-import ./board { Board, Command }
+import ./board { Board }
+import ./commands { Command }
 import ./feed { Feed }
 import ./network { NodeId, SwitchId }
 import ./snapshot { Snapshot }

@@ -1,22 +1,6 @@
 // Lemmas for the board's claims.
 part of board
 
-// Every switch that's open in `wider` is open in `states` too.
-pub spec fn conducts_no_more(states: [State], wider: [State]) -> Bool {
-  states.size == wider.size and every id in 0..wider.size {
-    if wider[id] is :open { states[id] is :open }
-  }
-}
-
-pub proof fn opening_joins_nothing(grid: Network, before: [State], after: [State]) {
-  require conducts_no_more(after, before)
-  claim every a: Int {
-    every b: Int {
-      if are_joined(grid, after, a, b) { are_joined(grid, before, a, b) }
-    }
-  }
-}
-
 // Whatever one more switch joins was joined already, or was joined to the ends of that switch.
 proof fn closing_joins_only_its_ends(grid: Network, before: [State], id: Int) {
   require before.size == grid.switches.size, 0 <= id < before.size
