@@ -1,8 +1,6 @@
 import random
-import sim
 import ./commands { Command }
-import ./drill { Controllers, Event, Timing }
-import ./field { Conduct, FakeControllers, Field, Switchgear }
+import ./field { Conduct, run_with_fakes }
 import ./planner
 import ./samples { carry_out, command, faulted, loaded_town, sketched }
 
@@ -67,36 +65,28 @@ test "a close whose controller is busy keeps its turn for its source's capacity"
 test "whatever goes wrong, no close is sent that could overload its source" (seed: u32) {
   var rng = random.new(seed)
   for _ in 0..5 {
-    var board = faulted(samples.random_feeder(edit rng), "f", is_strict: rng.below(4) == 0)
+    is_strict = rng.below(4) == 0
+    var board = samples.random_board(edit rng, is_strict)
     grid = board.grid
     conducts = field.random_conducts(edit rng, grid, Conduct.all)
-    lags = List.filled_by(20, _ => u8(rng.below(10)))
+    lags = field.random_lags(edit rng)
 
     // The worst case, as someone who is reading the timeline would work it out.
     var may_be_closed = board.tracked.map(state => state is :closed)
-    with Field = Switchgear(board), Controllers = FakeControllers(conducts, lags) {
-      always(
-        () => Field.is_safe(),
-        () => {
-          drill.run(edit board, Timing { timeout: 2s, grace: 5s }, event => match event {
-            :sent(Command { switch, to: :closed }) => {
-              may_be_closed[switch] = true
-              for source in samples.sources_reaching(
-                grid,
-                may_be_closed,
-                grid.switches[switch].to,
-              ) {
-                if grid.capacities[source] is some(limit) {
-                  expect samples.load_reached(grid, may_be_closed, source) <= limit
-                }
-              }
+    for event in run_with_fakes(edit board, conducts, lags) {
+      match event {
+        :sent(Command { switch, to: :closed }) => {
+          may_be_closed[switch] = true
+          for source in samples.sources_reaching(grid, may_be_closed, grid.switches[switch].to) {
+            if grid.capacities[source] is some(limit) {
+              expect samples.load_reached(grid, may_be_closed, source) <= limit
             }
-            :done(sent) => may_be_closed[sent.switch] = sent.to is :closed
-            :failed(sent) => may_be_closed[sent.switch] = sent.to is :open
-            else => {}
-          })
-        },
-      )
+          }
+        }
+        :done(sent) => may_be_closed[sent.switch] = sent.to is :closed
+        :failed(sent) => may_be_closed[sent.switch] = sent.to is :open
+        else => {}
+      }
     }
   }
 }

@@ -1,5 +1,6 @@
-// A slow model of which command comes next, in the tickets' own words.
-// It's for a drill in which every command has been answered.
+// A slow model of which command comes next, for a drill in which every command has been answered.
+// It isolates, and then follows the three steps under "Loads and capacities" in README.md. It
+// shares no code with the planner, so that one slip can't change both.
 import ./commands { Command }
 import ./network { Network, NodeId }
 

@@ -1,22 +1,15 @@
 import sim
 import tasks
-import ./field { Conduct, Congested, FakeControllers, Field, Switchgear }
-import ./samples { command, east, faulted, north, town }
-
-const timing = Timing { timeout: 2s, grace: 5s }
-
-// Runs a drill, and checks the real switches at every step.
-fn run_safely(edit board: Board) -> List<Event> {
-  var events = List<Event>()
-  always(() => Field.is_safe(), () => run(edit board, timing, event => events.push(event)))
-  events
+import ./field {
+  Conduct, Congested, FakeControllers, Field, Switchgear, run_safely, run_with_fakes, timing,
 }
+import ./samples { command, east, faulted, north, town }
 
 // The events after a fault on n2, when one of the town's switches has trouble.
 fn events_with(switch: Str, conduct: Conduct) -> List<Event> {
   var board = faulted(town(), "n2")
   conducts = board.grid.switches.map(each => if each.name == switch { conduct } else { :prompt })
-  with Field = Switchgear(board), Controllers = FakeControllers(conducts) { run_safely(edit board) }
+  run_with_fakes(edit board, conducts)
 }
 
 test "the opens go first, and then two controllers close at once" {
@@ -61,9 +54,8 @@ test "an exit is noticed before the news of it comes, and is recorded once" {
 
 test "an unknown tie between two sources gets a warning" {
   var board = faulted(town(), "e1")
-  with Field = Switchgear(board), Controllers = FakeControllers(List.filled(10, Conduct.crash)) {
-    expect run_safely(edit board)[1..] == [:lost(east), :sources_in_doubt([0, 1])]
-  }
+  expect run_with_fakes(edit board, List.filled(10, Conduct.crash))[1..]
+    == [:lost(east), :sources_in_doubt([0, 1])]
 }
 
 test "whatever goes wrong, no tie closes before its isolating open is acknowledged" (

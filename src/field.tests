@@ -1,11 +1,33 @@
 // Simulated switchgear and controllers, which know where each switch really stands.
 import random
+import sim
 import tasks
 import ./board { Board }
 import ./commands { Command }
-import ./drill { Controllers, News }
+import ./drill { Controllers, Event, News, Timing }
 import ./network { ControllerId, Network, NodeId, Position }
 import ./samples
+
+pub const timing = Timing { timeout: 2s, grace: 5s }
+
+// Runs a drill with the test's own field and controllers, and checks the real switches at every
+// step.
+pub fn run_safely(edit board: Board) -> ignorable List<Event> {
+  var events = List<Event>()
+  always(() => Field.is_safe(), () => drill.run(edit board, timing, event => events.push(event)))
+  events
+}
+
+// The same with new ones, for a test that doesn't look at them afterward.
+pub fn run_with_fakes(
+  edit board: Board,
+  conducts: [Conduct],
+  lags: [u8] = [],
+) -> ignorable List<Event> {
+  with Field = Switchgear(board), Controllers = FakeControllers(conducts, lags) {
+    run_safely(edit board)
+  }
+}
 
 // What a controller does with a command. It moves the switch unless the name says otherwise.
 pub type Conduct =
@@ -27,6 +49,8 @@ pub fn random_conducts(edit rng: random.Rng, grid: Network, troubles: [Conduct])
     :prompt
   })
 }
+
+pub fn random_lags(edit rng: random.Rng) -> List<u8> { List.filled_by(20, _ => u8(rng.below(10))) }
 
 pub shared port Field = Switchgear { is_safe, sources, is_closed, move }
 

@@ -1,7 +1,6 @@
 import random
-import sim
-import ./drill { Controllers, Event, Timing }
-import ./field { Conduct, FakeControllers, Field, Switchgear }
+import ./drill { Controllers, Event }
+import ./field { Conduct, FakeControllers, Field, Switchgear, run_safely, run_with_fakes }
 import ./hindsight { Ending }
 import ./report
 import ./samples { SourceCount, Wire, carry_out, command, east, faulted, north, town }
@@ -84,15 +83,6 @@ fn with_and_without_crews(board: Board, seed: u32) -> Board {
   if each(false, true) { samples.with_crews(board, edit rng) } else { board }
 }
 
-fn run_safely(edit board: Board) {
-  always(
-    () => Field.is_safe(),
-    () => {
-      drill.run(edit board, Timing { timeout: 2s, grace: 5s }, _ => {})
-    },
-  )
-}
-
 test "on any network, the drill is safe and its list is true" (
   source_count: SourceCount,
   parts: [Part; 12],
@@ -115,16 +105,8 @@ test "a strict drill never has two sources in doubt" (
   lags: List<u8>,
 ) {
   var board = generated(source_count, parts, is_strict: true)
-  with Field = Switchgear(board), Controllers = FakeControllers(parts.map(p => p.conduct), lags) {
-    always(
-      () => Field.is_safe(),
-      () => {
-        drill.run(edit board, Timing { timeout: 2s, grace: 5s }, event => {
-          expect event is not :sources_in_doubt(_)
-        })
-      },
-    )
-  }
+  events = run_with_fakes(edit board, parts.map(part => part.conduct), lags)
+  expect not events.any(event => event is :sources_in_doubt(_))
 
   conducts = board.states().map(state => state is not :open)
   for node in 0..board.grid.nodes.size {
@@ -165,11 +147,8 @@ test "sources are warned of when they come into doubt, and only then" (
   lags: List<u8>,
 ) {
   start = generated(source_count, parts, fault: "n4")
-  var board = copy start, events = List<Event>()
-  with Field = Switchgear(board), Controllers = FakeControllers(parts.map(p => p.conduct), lags) {
-    drill.run(edit board, Timing { timeout: 2s, grace: 5s }, event => events.push(event))
-  }
-
+  var board = copy start
+  events = run_with_fakes(edit board, parts.map(part => part.conduct), lags)
   lines = events.map(event => report.timeline_entry(start.grid, 0s, event))
   for at, line in lines {
     if line.contains("WARNING") { continue }
@@ -226,10 +205,7 @@ test "if every controller answers in the end, all that can have power gets it" (
 
   var board = with_and_without_crews(generated(source_count, parts), seed)
   expected = restorable(board, conducts.map(conduct => conduct is :stuck | :late_and_stuck))
-  with Field = Switchgear(board), Controllers = FakeControllers(conducts, lags) {
-    run_safely(edit board)
-  }
-
+  run_with_fakes(edit board, conducts, lags)
   expect supplies(board).map(supply => supply is :fed) == expected
 }
 
@@ -289,11 +265,11 @@ test "whatever goes wrong with a split, the drill does what it still can, and it
   has_crews = each(false, true)
   var rng = random.new(seed)
   for _ in 0..10 {
-    var board = faulted(samples.random_feeder(edit rng), "f", is_strict: rng.below(4) == 0)
-    if has_crews { board = samples.with_crews(board, edit rng) }
+    is_strict = rng.below(4) == 0
+    var board = samples.random_board(edit rng, is_strict, has_crews)
     grid = board.grid
     conducts = field.random_conducts(edit rng, grid, Conduct.all)
-    var controllers = FakeControllers(conducts, List.filled_by(20, _ => u8(rng.below(10))))
+    var controllers = FakeControllers(conducts, field.random_lags(edit rng))
     with Field = Switchgear(board) {
       with Controllers = edit controllers { run_safely(edit board) }
       ending = Ending(grid, board.fault, board.crews, board.is_strict, conducts, controllers)

@@ -160,9 +160,20 @@ pub fn sketched(sources: Str, segments: Str, switches: Str) -> Network {
   network.parse(sketched_json(sources, segments, switches)) catch e { panic("{e}") }
 }
 
+// A random feeder, just after a fault at its head.
+pub fn random_board(
+  edit rng: random.Rng,
+  is_strict: Bool = false,
+  has_crews: Bool = false,
+  has_capacities: Bool = true,
+) -> Board {
+  board = faulted(random_feeder(edit rng, has_capacities), "f", is_strict)
+  if has_crews { with_crews(board, edit rng) } else { board }
+}
+
 // A feeder that branches out from the segment f, with a few loops, and ties to two neighbours that
 // seldom have room for all of it. The file is in no particular order.
-pub fn random_feeder(edit rng: random.Rng, has_capacities: Bool = true) -> Network {
+fn random_feeder(edit rng: random.Rng, has_capacities: Bool) -> Network {
   names = List.filled_by(2 + rng.below(7), at => "d{at}")
   owner_count = 1 + rng.below(8)
   var links: List<Text> = ["north-f", "east-e", "west-w"]

@@ -1,7 +1,6 @@
 import random
 import ./board { Board }
-import ./drill { Controllers, Timing }
-import ./field { Conduct, FakeControllers, Field, Switchgear }
+import ./field { Conduct, run_with_fakes }
 import ./outcome { supplies }
 import ./planner
 import ./samples { faulted, sketched }
@@ -41,16 +40,13 @@ test "whatever goes wrong, the closes are those that the planner would make with
 
     // The twin has no capacities, and is told of all that happens in the drill.
     var twin_rng = copy rng
-    var board = faulted(samples.random_feeder(edit rng), "f", is_strict)
-    var twin = faulted(samples.random_feeder(edit twin_rng, has_capacities: false), "f", is_strict)
-    if has_crews {
-      board = samples.with_crews(board, edit rng)
-      twin = Board(twin.grid, twin.fault, is_strict, board.crews)
-    }
+    var board = samples.random_board(edit rng, is_strict, has_crews)
+    var twin = samples.random_board(edit twin_rng, is_strict, has_capacities: false)
+    twin = Board(twin.grid, twin.fault, is_strict, board.crews)
 
     conducts = field.random_conducts(edit rng, board.grid, Conduct.all)
-    with Field = Switchgear(board), Controllers = FakeControllers(conducts) {
-      drill.run(edit board, Timing { timeout: 2s, grace: 5s }, event => match event {
+    for event in run_with_fakes(edit board, conducts) {
+      match event {
         :sent(sent) => expect twin.permit(sent)
         :done(sent) => twin.record_answer(twin.owner(sent.switch), sent.to)
         :failed(sent) => twin.record_answer(
@@ -60,7 +56,7 @@ test "whatever goes wrong, the closes are those that the planner would make with
         :timed_out(controller) => twin.record_timeout(controller)
         :exited(controller) | :lost(controller) => twin.record_exit(controller)
         :reported_again(_) | :sources_in_doubt(_) | :held_back(_) => {}
-      })
+      }
     }
 
     expect unlimited_closes(board, Snapshot(board))

@@ -1,34 +1,24 @@
 import random
-import sim
 import ./board { Board }
 import ./choosing { Scene }
 import ./commands { Command }
-import ./drill { Controllers, Timing }
-import ./field { Conduct, FakeControllers, Field, Switchgear }
+import ./drill { Controllers }
+import ./field { Conduct, FakeControllers, Field, Switchgear, run_safely, run_with_fakes }
 import ./network { Position }
 import ./planner
 import ./samples { faulted, sketched }
 
 // The commands that are sent after a fault on f, when some switches have trouble.
 fn commands_sent(grid: Network, troubles: [(Str, Conduct)] = []) -> Text {
-  var board = faulted(grid, "f"), sent = List<Text>()
+  var board = faulted(grid, "f")
   conducts = grid.switches.map(switch => {
     troubles.first_where(((name, _)) => name == switch.name).map(((_, conduct)) => conduct)
       else :prompt
   })
 
-  with Field = Switchgear(board), Controllers = FakeControllers(conducts) {
-    always(
-      () => Field.is_safe(),
-      () => {
-        drill.run(edit board, Timing { timeout: 2s, grace: 5s }, event => {
-          if event is :sent(command) { sent.push(command.describe(grid)) }
-        })
-      },
-    )
-  }
-
-  sent.join(", ")
+  run_with_fakes(edit board, conducts)
+    .filter_map(event => if event is :sent(command) { command.describe(grid) } else { none })
+    .join(", ")
 }
 
 test "a part grows in the file's order, past a segment that's too large" {
@@ -106,8 +96,8 @@ test "each command is the slow model's, apart from a strict drill's isolation" (
   has_crews = each(false, true)
   var rng = random.new(seed)
   for _ in 0..10 {
-    var board = faulted(samples.random_feeder(edit rng), "f", is_strict: rng.below(3) == 0)
-    if has_crews { board = samples.with_crews(board, edit rng) }
+    is_strict = rng.below(3) == 0
+    var board = samples.random_board(edit rng, is_strict, has_crews)
     grid = board.grid
     kept_dead = board.crews + [board.fault]
     conducts = field.random_conducts(edit rng, grid, [:stuck])
@@ -160,8 +150,8 @@ test "whatever happens between two choices, foresight doesn't change the second"
   has_crews = each(false, true)
   var rng = random.new(seed)
   for _ in 0..20 {
-    var board = faulted(samples.random_feeder(edit rng), "f", is_strict: rng.below(3) == 0)
-    if has_crews { board = samples.with_crews(board, edit rng) }
+    is_strict = rng.below(3) == 0
+    var board = samples.random_board(edit rng, is_strict, has_crews)
     var foresight = Foresight()
     for _ in 0..30 {
       chosen = first_permitted(board, planner.proposals_with_foresight(board, edit foresight))
@@ -241,12 +231,11 @@ test "if every controller answers in time, no more switching could restore anoth
   has_crews = each(false, true)
   var rng = random.new(seed)
   for _ in 0..3 {
-    var board = faulted(samples.random_feeder(edit rng), "f")
-    if has_crews { board = samples.with_crews(board, edit rng) }
+    var board = samples.random_board(edit rng, has_crews: has_crews)
     conducts = field.random_conducts(edit rng, board.grid, [:stuck])
-    lags = List.filled_by(20, _ => u8(rng.below(10)))
+    lags = field.random_lags(edit rng)
     with Field = Switchgear(board), Controllers = FakeControllers(conducts, lags) {
-      drill.run(edit board, Timing { timeout: 2s, grace: 5s }, _ => {})
+      run_safely(edit board)
       expect Field.is_safe() and not could_restore_more(board, conducts)
     }
   }
