@@ -1,4 +1,4 @@
-import ./samples { Wire, carry_out, command, east, faulted, north, town, west }
+import ./samples { carry_out, command, command_in, east, faulted, north, sketched, town, west }
 
 // The town with a fault on n2, and the switches on both sides of it open.
 fn isolated_town() -> Board {
@@ -64,16 +64,16 @@ test "a switch that carries power isn't opened" {
 }
 
 test "power isn't sent through a switch that may yet open" {
-  // n0 - n1, with n3 and n2 both hanging from n1.
-  wires = [(0, 1, 0), (1, 3, 0), (1, 2, 1)].map(((from, to, owner)) => Wire { from, to, owner })
-  var board = faulted(samples.wired(1, wires, closed: [0, 1, 2]), "n3")
-  expect board.permit(Command { switch: 1, to: :open })
-  expect board.permit(Command { switch: 2, to: :open })
-  board.record_answer(0, :open)
-  board.record_timeout(1)
-  expect not board.permit(Command { switch: 0, to: :closed })
-  board.record_answer(1, :open)
-  expect board.permit(Command { switch: 0, to: :closed })
+  grid = sketched("north", "a f b", "north-a:North a-f:North a-b:East")
+  var board = faulted(grid, "f")
+  breaker = command_in(grid, "north-a", :closed)
+  expect board.permit(command_in(grid, "a-f", :open))
+  expect board.permit(command_in(grid, "a-b", :open))
+  board.record_answer(north, :open)
+  board.record_timeout(east)
+  expect not board.permit(breaker)
+  board.record_answer(east, :open)
+  expect board.permit(breaker)
 }
 
 test "no tie closes onto a crew, or onto what isn't known to be parted from one" {
@@ -89,10 +89,10 @@ test "no tie closes onto a crew, or onto what isn't known to be parted from one"
 }
 
 test "no power is drawn from a feeder that an unknown switch may join to a crew" {
-  grid = samples.sketched("east", "f=0 e=0 a=0 c=0 d=0", "east-e:E e/a:E e/c:Q f-d:Q")
+  grid = sketched("east", "f=0 e=0 a=0 c=0 d=0", "east-e:E e/a:E e/c:Q f-d:Q")
   var board = faulted(grid, "f", crews: "c")
-  close = Command { switch: 1, to: :closed }
-  expect board.permit(Command { switch: 3, to: :open })
+  close = command_in(grid, "e/a", :closed)
+  expect board.permit(command_in(grid, "f-d", :open))
   board.record_timeout(1)
   expect not board.permit(close)
   board.record_answer(1, :open)

@@ -1,4 +1,4 @@
-import ./samples { Wire, carry_out, command, east, faulted, north, town }
+import ./samples { carry_out, command, command_in, east, faulted, north, sketched, town }
 
 fn described(board: Board) -> Text {
   plan(board).map(step => step.describe(board.grid)).join(", ")
@@ -35,11 +35,11 @@ test "a crew's zone grows past a switch that won't open, and is still parted fro
 
 test "a strict drill works around a crew's open that it has to hold back" {
   // Q also has a tie between two live sources.
-  grid = samples.sketched("east west", "f=0 c=0 a=0 b=0", "c-a:Q a-b:P east/b:E east/west:Q")
+  grid = sketched("east west", "f=0 c=0 a=0 b=0", "c-a:Q a-b:P east/b:E east/west:Q")
   var board = faulted(grid, "f", is_strict: true, crews: "c")
   expect described(board) == "open a-b, close east/b"
   _ = apply_plan(edit board)
-  expect proposals(board) == [Command { switch: 0, to: :open }]
+  expect proposals(board) == [command_in(grid, "c-a", :open)]
 }
 
 test "the zone grows past a switch that won't open" {
@@ -70,52 +70,46 @@ test "no close is proposed while an open is awaited" {
 }
 
 test "a neighbour isolates what a silent controller can't, and keeps its own customers" {
-  // n0 - n2 - n3 - n4, then a tie to n5 - n1. A second tie, of c0's, joins n3 to n5.
-  wires = [(0, 2, 0), (2, 3, 0), (3, 4, 1), (4, 5, 1), (5, 1, 1), (3, 5, 0)].map(
-    ((from, to, owner)) => Wire { from, to, owner }
+  second_tie = each("", "a/e:North")
+  grid = sketched(
+    "north east",
+    "f a b e",
+    "north-f:North f-a:North a-b:East b/e:East e-east:East {second_tie}",
   )
-  has_second_tie = each(false, true)
-  used = if has_second_tie { wires[..] } else { wires[..5] }
-  var board = faulted(samples.wired(2, used, closed: [0, 1, 2, 4]), "n2")
-  expect board.permit(Command { switch: 1, to: :open })
-  board.record_timeout(0)
+  var board = faulted(grid, "f")
+  expect board.permit(command_in(grid, "f-a", :open))
+  board.record_timeout(north)
 
-  // With that tie unknown, n5 may be joined to the fault, so nothing more is hung on it.
-  expect described(board) == if has_second_tie { "open s2" } else { "open s2, close s3" }
+  // With the second tie unknown, e may be joined to the fault, so nothing more is hung on it.
+  expect described(board) == if second_tie.is_empty() { "open a-b, close b/e" } else { "open a-b" }
 }
 
 test "a strict drill works around an open that it has to hold back" {
-  // n0 - n3 - n4 - n5 - n6, then a tie to n7 - n1. The switch from n4 to n5 is c1's, and so is a
-  // tie between the live n7 and n2.
-  wires = [(0, 3, 0), (3, 4, 0), (4, 5, 1), (5, 6, 0), (6, 7, 2), (7, 1, 2), (7, 2, 1)].map(
-    ((from, to, owner)) => Wire { from, to, owner }
-  )
-  grid = samples.wired(3, wires, closed: [0, 1, 2, 3, 5])
-  expect described(faulted(grid, "n4")) == "open s1, open s2, close s0, close s4"
+  // Q also has a tie between two live feeders.
+  grid =
+    sketched("north east west", "a f b c e", "north-a:N a-f:N f-b:Q b-c:N c/e:E e-east:E e/west:Q")
+  expect described(faulted(grid, "f")) == "open a-f, open f-b, close north-a, close c/e"
 
-  var board = faulted(grid, "n4", is_strict: true)
-  expect described(board) == "open s1, open s3, close s0, close s4"
+  var board = faulted(grid, "f", is_strict: true)
+  expect described(board) == "open a-f, open b-c, close north-a, close c/e"
   _ = apply_plan(edit board)
-  expect proposals(board) == [Command { switch: 2, to: :open }]
+  expect proposals(board) == [command_in(grid, "f-b", :open)]
 }
 
 test "a tie doesn't overtake a breaker whose controller is busy" {
-  // A ring n0 - n2 - n3 - n4 - n0, all of it c0's, and c1's tie from n4 to n5 - n1.
-  wires = [(0, 2, 0), (2, 3, 0), (3, 4, 0), (4, 0, 0), (4, 5, 1), (5, 1, 1)].map(
-    ((from, to, owner)) => Wire { from, to, owner }
+  grid = sketched(
+    "north east",
+    "a f b e",
+    "north-a:North a-f:North f-b:North b-north:North b/e:East e-east:East",
   )
-  var board = faulted(samples.wired(2, wires, closed: [0, 1, 2, 3, 5]), "n3")
-  expect described(board) == "open s1, open s2, close s0, close s3"
-  for switch in [1, 2] {
-    expect board.permit(Command { switch, to: :open })
-    board.record_answer(0, :open)
-  }
-
-  expect board.permit(Command { switch: 0, to: :closed })
+  var board = faulted(grid, "f")
+  expect described(board) == "open a-f, open f-b, close north-a, close b-north"
+  for switch in ["a-f", "f-b"] { carry_out(edit board, switch, :open) }
+  expect board.permit(command_in(grid, "north-a", :closed))
   expect proposals(board).is_empty()
 
   // It does stand in once the breaker is out of reach.
-  board.record_answer(0, :closed)
-  board.record_exit(0)
-  expect proposals(board) == [Command { switch: 4, to: :closed }]
+  board.record_answer(north, :closed)
+  board.record_exit(north)
+  expect proposals(board) == [command_in(grid, "b/e", :closed)]
 }

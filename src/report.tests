@@ -1,5 +1,5 @@
 import ./planner
-import ./samples { Wire, command, east, faulted, town }
+import ./samples { command, east, faulted, sketched, town }
 
 test "the opening has the trip and the plan" {
   board = faulted(town(), "n1")
@@ -15,7 +15,7 @@ test "the opening has the trip and the plan" {
 }
 
 test "a fault on a dead segment with nothing around it needs no switching" {
-  board = faulted(samples.wired(1, List<Wire>()), "n1")
+  board = faulted(sketched("north", "n1", ""), "n1")
   expect opening(board, planner.plan(board))
     == "Fault on n1. It's already dead.\n\nPlan\n  nothing\n\nTimeline"
 }

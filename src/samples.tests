@@ -65,19 +65,21 @@ pub fn with_crews(board: Board, edit rng: random.Rng) -> Board {
   Board(grid, board.fault, board.is_strict, crews) catch e { panic("{e}") }
 }
 
-// The town's controllers.
+// The town's controllers, and those of a sketched network that names them in this order.
 pub const north = 0
 pub const east = 1
 pub const west = 2
 
-// A command for one of the town's switches.
-pub fn command(switch: Str, to: Position) -> Command {
-  Command { switch: town().find_switch(switch) else panic("no such switch"), to }
+pub fn command_in(grid: Network, switch: Str, to: Position) -> Command {
+  Command { switch: grid.find_switch(switch) else panic("no such switch"), to }
 }
+
+// A command for one of the town's switches.
+pub fn command(switch: Str, to: Position) -> Command { command_in(town(), switch, to) }
 
 // Sends a command to a controller that does as it's told.
 pub fn carry_out(edit board: Board, switch: Str, to: Position) {
-  sent = command(switch, to)
+  sent = command_in(board.grid, switch, to)
   expect board.permit(sent)
   board.record_answer(board.owner(sent.switch), to)
 }
@@ -89,7 +91,8 @@ pub type Owner = Int where 0 <= it < 3
 pub type SourceCount = Int where 1 <= it <= 3
 pub data Wire { from: Place, to: Place, owner: Owner }
 
-// Names each switch, node and controller by its number, and closes the switches in `closed`.
+// Names each switch, node and controller by its number, and closes the switches in `closed`. It's
+// for generated networks, and `sketched` is for those that are written by hand.
 pub fn wired(source_count: Int, wires: [Wire], closed: [Int] = []) -> Network {
   node_count = source_count + 6
   var switches = List<Text>()

@@ -1,9 +1,10 @@
-import ./samples { Wire, faulted, town }
+import ./samples { faulted, sketched, town }
 
-fn tripped_by(fault: Str) -> Text {
-  board = faulted(town(), fault)
-  board.tripped.map(id => board.grid.switches[id].name).join(" ")
+fn tripped_in(grid: Network, fault: Str) -> Text {
+  faulted(grid, fault).tripped.map(id => grid.switches[id].name).join(" ")
 }
+
+fn tripped_by(fault: Str) -> Text { tripped_in(town(), fault) }
 
 test tripped_by {
   "n1" => "north-breaker"
@@ -12,7 +13,9 @@ test tripped_by {
 }
 
 test "a fault trips both ends of a ring, and leaves the source's other feeder alone" {
-  wires = [(0, 1), (1, 2), (2, 0), (0, 3)].map(((from, to)) => Wire { from, to, owner: 0 })
-  expect faulted(samples.wired(1, wires, closed: [0, 1, 2, 3]), "n1").tripped == [0, 2]
-  expect faulted(samples.wired(1, wires, closed: [1, 3]), "n1").tripped.is_empty()
+  ring = sketched("north", "f a b", "north-f:N f-a:N a-north:N north-b:N")
+  expect tripped_in(ring, "f") == "north-f a-north"
+
+  dead_ring = sketched("north", "f a b", "north/f:N f-a:N a/north:N north-b:N")
+  expect tripped_in(dead_ring, "f") == ""
 }
