@@ -1,9 +1,9 @@
-// These tests run the real main on a simulated machine.
+// Helpers for the tests in end_to_end/, which run the real main on a simulated machine.
 import exec { Script }
 import server/scenarios { CommandResult, run_command }
 import ./samples
 
-fn with_drill(scene: fn()) {
+pub fn with_drill(scene: fn()) {
   joined = samples.town_json.replace(`"open"`, `"closed"`)
   files: [(Str, [u8])] = [
     ("town.json", samples.town_json),
@@ -13,82 +13,19 @@ fn with_drill(scene: fn()) {
   scenarios.run(main, autostart: false, files: files, other_programs: _ => main(), scene)
 }
 
-fn refusal(message: Str) -> CommandResult {
+pub fn expect_report(file: [u8], command: Str, expected: CommandResult) {
+  with_drill(() => {
+    scenarios.write_file("net.json", file)
+    expect run_command(command) == expected
+  })
+}
+
+pub fn refusal(message: Str) -> CommandResult {
   CommandResult { exit_code: 2, stderr: "drill: {message}\n" }
 }
 
-test "a network that can't be loaded is refused" with scenarios {
-  with_drill(() => {
-    expect run_command("run lost.json --fault n2") == refusal(`"lost.json": no such file or folder`)
-    expect run_command("run empty.json --fault n2") == refusal(`empty.json: "sources": is needed`)
-    expect run_command("run joined.json --fault n2")
-      == refusal("joined.json: closed switches already join the sources north and east")
-  })
-}
-
-test "a wiring mistake is named" with scenarios {
-  (before, after, message) = each(
-    (`"n2-n3"`, `"n1-n2"`, "the name n1-n2 is used twice"),
-    (`"to": "n2"`, `"to": "n9"`, "switch n1-n2 leads to n9, which isn't a source or a segment"),
-    (`"to": "n2"`, `"to": "n1"`, "switch n1-n2 has the same thing at both ends"),
-  )
-  with_drill(() => {
-    scenarios.write_file("wrong.json", samples.town_json.replace(before, after))
-    expect run_command("run wrong.json --fault n2") == refusal("wrong.json: {message}")
-  })
-}
-
-test "a mistake in the loads or capacities is named" with scenarios {
-  (before, after, message) = each(
-    (`, "w2": 150`, "", "loads leaves out the segment w2"),
-    (`"w2": 150`, `"w2": 150, "w3": 1`, `loads has "w3", which isn't a segment`),
-    (`"w2": 150`, `"w2": 150, "west": 1`, `loads has "west", which isn't a segment`),
-    (`"w2": 150`, `"w2": 150, "n1": 100`, `"loads.n1": appears twice`),
-    (`"w2": 150`, `"w2": -1`, `"loads.w2": must be 0 to 1000000000`),
-    (`"w2": 150`, `"w2": 1000000001`, `"loads.w2": must be 0 to 1000000000`),
-    (`"w2": 150`, `"w2": 1.5`, `"loads.w2": must be a whole number`),
-    (`"w2": 150`, `"w2": "150"`, `"loads.w2": must be a whole number`),
-    (`"east": 900`, `"east": 900, "e2": 500`, `capacities has "e2", which isn't a source`),
-    (`"east": 900`, `"east": 900, "east": 900`, `"capacities.east": appears twice`),
-    (`"east": 900`, `"east": 1000000001`, `"capacities.east": must be 0 to 1000000000`),
-    (`"east": 900`, `"east": null`, `"capacities.east": is null`),
-    (`{"east": 900}`, "null", `"capacities": is null`),
-    (samples.town_loads, `"loads": null`, `"loads": is null`),
-    (samples.town_loads + ",", "", "capacities can't be given without loads"),
-  )
-  with_drill(() => {
-    file = samples.loaded_town_json(`"east": 900`).replace(before, after)
-    scenarios.write_file("wrong.json", file)
-    expect run_command("run wrong.json --fault n2") == refusal("wrong.json: {message}")
-  })
-}
-
-test "a fault has to be on a segment" with scenarios {
-  with_drill(() => {
-    expect run_command("run town.json --fault north")
-      == refusal("--fault: there's no segment named north")
-  })
-}
-
-test "a second fault is refused, and not dropped" with scenarios {
-  with_drill(() => {
-    faults = each("--fault n1 --fault n2", "--fault=n2 --strict --fault=n1")
-    expect run_command("{each("run", "plan")} town.json {faults}")
-      == refusal("--fault was given twice (see --help)")
-  })
-}
-
-test "an option that gives trouble can be repeated, and a duration can't" with scenarios {
-  with_drill(() => {
-    expect run_command("run town.json --fault n1 --grace 1s --grace 2s")
-      == refusal("--grace was given twice (see --help)")
-    ended = run_command("run town.json --fault n1 --stuck east-tie --stuck west-tie")
-    expect ended.stdout.count("FAILED to close") == 2
-  })
-}
-
 // The lines that come after the plan, without their times.
-fn story(ended: CommandResult) -> List<Text> {
+pub fn story(ended: CommandResult) -> List<Text> {
   lines = ended.stdout.lines()
   timeline = lines.find("Timeline") else panic("there's no timeline in {ended}")
   lines[timeline + 1..]
@@ -96,288 +33,8 @@ fn story(ended: CommandResult) -> List<Text> {
     .map(line => copy (line.cut_text("s  ").1 else line).trim())
 }
 
-test "a drill restores every healthy segment" with scenarios {
-  with_drill(() => {
-    ended = run_command("run town.json --fault n1")
-    expect ended.exit_code == 0 and ended.stderr == ""
-    expect ended.stdout.starts_with("Fault on n1. Protection tripped north-breaker.\n\nPlan\n")
-    expect story(ended) == [
-      "North is told to open n1-n2",
-      "North acknowledges: open n1-n2",
-      "East is told to close east-tie",
-      "East acknowledges: close east-tie",
-      "Left dark",
-      "n1: faulted",
-    ]
-  })
-}
-
-test "a controller that has exited is sent nothing, and another stands in" with scenarios {
-  with_drill(() => {
-    Exec.register("/proc/self/exe", Script { code: 1 }, ["East"])
-    ended = run_command("run town.json --fault n1")
-    expect ended.exit_code == 0
-    expect story(ended).has("East EXITED, so its switches stay as they are")
-    expect story(ended).has("West acknowledges: close west-tie")
-    expect not Exec.stdin_of(1).contains(`"to"`)
-  })
-}
-
-test "an exit that comes with the last answer is heard before the drill ends" with scenarios {
-  with_drill(() => {
-    answer = `{"switch":"east-tie","position":"closed"}`
-    script = Script { steps: [:read_until(`"to"`), :stdout("{answer}\n")] }
-    Exec.register("/proc/self/exe", script, ["East"])
-    ended = run_command("run town.json --fault n1")
-    expect ended.exit_code == 0
-    expect story(ended)[3..5]
-      == ["East acknowledges: close east-tie", "East EXITED, so its switches stay as they are"]
-  })
-}
-
-test "an answer that fits no command counts for nothing" with scenarios {
-  with_drill(() => {
-    answer = each("done", `{"switch":"n2-n3","position":"open"}`)
-    script = Script { steps: [:read_until(`"to"`), :stdout("{answer}\n"), :read_to_end] }
-    Exec.register("/proc/self/exe", script, ["North"])
-    ended = run_command("run town.json --fault n1")
-    expect ended.exit_code == 1
-    expect ended.stderr == "drill: stopping North, whose answer fits no command\n"
-    expect story(ended)[..3] == [
-      "North is told to open n1-n2",
-      "North EXITED without answering, so its switches are unknown",
-      "Left dark",
-    ]
-  })
-}
-
-test "an answer may come in pieces" with scenarios {
-  with_drill(() => {
-    steps: List<exec.ScriptStep> = [
-      :read_until(`"to"`),
-      :stdout(`{"switch":"n1-n2",`),
-      :sleep(1s),
-      :stdout(`"position":"open"}` + "\n"),
-      :read_to_end,
-    ]
-
-    Exec.register("/proc/self/exe", Script { steps }, ["North"])
-    expect run_command("run town.json --fault n1").exit_code == 0
-  })
-}
-
-test "no drill starts without all its controllers" with scenarios {
-  with_drill(() => {
-    Exec.register("/proc/self/exe", Script { runnable: false }, ["West"])
-    expect run_command("run town.json --fault n1")
-      == refusal("can't start the controller West: the program can't be run")
-  })
-}
-
-test "no drill starts with a controller that won't take its setup" with scenarios {
-  with_drill(() => {
-    // The name is more than a pipe can hold.
-    scenarios.write_file("long.json", samples.town_json.replace("west-tie", "w".repeat(200_000)))
-    Exec.register("/proc/self/exe", Script { steps: [:sleep(1h)] }, ["West"])
-    expect run_command("run long.json --fault n1")
-      == refusal("can't start the controller West: it doesn't read its input")
-  })
-}
-
-// Runs a controller that owns one closed switch, and tells it to open the switch that's named.
-fn run_one_request(trouble: Str, switch: Str = "a") -> CommandResult {
-  setup =
-    `{"switches":[{"name":"a","position":"closed","trouble":` + trouble + `}],"lateness":3000}`
-  run_command("controller North", input: "{setup}\n\{\"switch\":\"{switch}\",\"to\":\"open\"}\n")
-}
-
-test "a controller answers with where the switch stands, unless it has trouble" with scenarios {
-  with_drill(() => {
-    opened = CommandResult { stdout: `{"switch":"a","position":"open"}` + "\n" }
-    expect run_one_request("null") == opened
-    expect run_one_request(`"stuck"`)
-      == CommandResult { stdout: `{"switch":"a","position":"closed"}` + "\n" }
-    expect run_one_request(`"silent"`) == CommandResult {}
-    expect run_one_request(`"crash"`) == CommandResult { exit_code: 1 }
-
-    start = Clock.monotonic()
-    expect run_one_request(`"late"`) == opened
-    expect Clock.monotonic() - start >= 3s
-  })
-}
-
-test "a controller refuses a switch that isn't its own" with scenarios {
-  with_drill(() => {
-    expect run_one_request("null", "b")
-      == refusal("controller North: this controller doesn't own b")
-  })
-}
-
-test "trouble has to name a switch, and only one kind for each" with scenarios {
-  with_drill(() => {
-    expect run_command("run town.json --fault n2 --late n2")
-      == refusal("--late: there's no switch named n2")
-    expect run_command("run town.json --fault n2 --late n1-n2 --crash n1-n2")
-      == refusal("switch n1-n2 is given two kinds of trouble")
-  })
-}
-
-test "a stuck switch costs one more segment" with scenarios {
-  with_drill(() => {
-    ended = run_command("run town.json --fault n2 --stuck n2-n3")
-    expect ended.exit_code == 1
-    expect story(ended).has("North FAILED to open n2-n3")
-    expect story(ended).last_items(3)
-      == ["Left dark", "n2: faulted", "n3: not known to be isolated from the fault"]
-  })
-}
-
-test "a breaker that's stuck stays where the trip left it" with scenarios {
-  with_drill(() => {
-    ended = run_command("run town.json --fault n2 --stuck north-breaker")
-    expect ended.exit_code == 1
-    expect story(ended).has("North FAILED to close north-breaker")
-    expect story(ended).last_items(3)
-      == ["Left dark", "n1: no source could safely be switched to it", "n2: faulted"]
-  })
-}
-
-test "a late controller holds the tie back until it reports" with scenarios {
-  with_drill(() => {
-    ended = run_command("run town.json --fault n1 --late n1-n2")
-    expect ended.exit_code == 0
-    expect story(ended)[..5] == [
-      "North is told to open n1-n2",
-      "North TIMED OUT, so its switches are unknown",
-      "North reports again, so its switches are known",
-      "North acknowledges: open n1-n2",
-      "East is told to close east-tie",
-    ]
-
-    expect run_command("run town.json --fault n1 --late n1-n2 --grace 0s").exit_code == 1
-  })
-}
-
-test "no second tie closes after one that's never answered" with scenarios {
-  with_drill(() => {
-    trouble = each("--silent", "--crash")
-    ended = run_command("run town.json --fault n1 {trouble} east-tie")
-    expect ended.exit_code == 1 and ended.stderr == ""
-    expect not ended.stdout.contains("west-tie")
-    expect story(ended).last_items(6) == [
-      "May be dark, since their power depends on an unknown switch",
-      "n2",
-      "n3",
-      "n4",
-      "e1",
-      "e2",
-    ]
-  })
-}
-
-test "a second pair of sources in doubt gets its own warning" with scenarios {
-  // c1 and c2 each open a switch next to the fault. c1 has a tie from n0 to n1, and c2 from n2 to
-  // n3.
-  wiring = `{"sources": ["n0", "n1", "n2", "n3"], "segments": ["n4", "n5", "n6"], "switches": [`
-    + `{"name": "s0", "from": "n4", "to": "n5", "controller": "c1", "position": "closed"},`
-    + `{"name": "s1", "from": "n4", "to": "n6", "controller": "c2", "position": "closed"},`
-    + `{"name": "s2", "from": "n0", "to": "n1", "controller": "c1", "position": "open"},`
-    + `{"name": "s3", "from": "n2", "to": "n3", "controller": "c2", "position": "open"}]}`
-  with_drill(() => {
-    scenarios.write_file("pairs.json", wiring)
-    expect story(run_command("run pairs.json --fault n4 --silent s0 --silent s1"))[2..6] == [
-      "c1 TIMED OUT, so its switches are unknown",
-      "WARNING: unknown switches may join the sources n0 and n1",
-      "c2 TIMED OUT, so its switches are unknown",
-      "WARNING: unknown switches may join the sources n2 and n3",
-    ]
-  })
-}
-
-test "whichever process is killed or held up, the ties close one at a time" with scenarios {
-  with_drill(() => {
-    ended = simulate(() => run_command("run town.json --fault n1 --stuck east-tie"))
-    expect not ended.stderr.contains("panic")
-    if ended.stdout.contains("West is told") {
-      lines = story(ended)
-      before = lines[..lines.find("West is told to close west-tie") else panic("it was told")]
-      expect before.has("North acknowledges: open n1-n2")
-      expect before.has("East FAILED to close east-tie")
-        or not before.has("East is told to close east-tie")
-    }
-  })
-}
-
-test "a strict drill closes one switch at a time, where two timeouts could meet" with scenarios {
-  with_drill(() => {
-    ended = run_command("run town.json --fault n2 --strict")
-    expect ended.exit_code == 0
-    expect story(ended)[4..8] == [
-      "North is told to close north-breaker",
-      "North acknowledges: close north-breaker",
-      "East is told to close east-tie",
-      "East acknowledges: close east-tie",
-    ]
-  })
-}
-
-test "only a strict drill leaves alone a controller whose tie leads to a live feeder"
-    with scenarios {
-  with_drill(() => {
-    expect run_command("run town.json --fault e1").exit_code == 0
-    ended = run_command("run town.json --fault e1 --strict")
-    expect ended.exit_code == 1
-    expect story(ended) == [
-      "HELD BACK, since it can't be shown to be safe: open e1-e2",
-      "Left dark",
-      "e1: faulted",
-      "e2: not known to be isolated from the fault",
-    ]
-  })
-}
-
-test "a plan is shown without starting a controller" with scenarios {
-  with_drill(() => {
-    Exec.register("/proc/self/exe", Script { runnable: false })
-    stdout = """
-      Fault on n2. Protection tripped north-breaker.
-
-      Plan
-        North: open n1-n2
-        North: open n2-n3
-        North: close north-breaker
-        East: close east-tie
-
-      Left dark
-        n2: faulted
-
-      """
-    expect run_command("plan town.json --fault n2") == CommandResult { stdout }
-  })
-}
-
-test "a plan is what an untroubled drill prints, without the timeline" with scenarios {
-  with_drill(() => {
-    arguments = "town.json --fault {each("n1", "n3", "e1", "w2")}{each("", " --strict")}"
-    ran = run_command("run {arguments}")
-    sections = ran.stdout.split_text("\n\n").filter(section => not section.starts_with("Timeline"))
-    expect run_command("plan {arguments}")
-      == CommandResult { exit_code: ran.exit_code, stdout: sections.join("\n\n") }
-  })
-}
-
-test "a plan takes one fault, and no option but --crew and --strict" with scenarios {
-  with_drill(() => {
-    option = each("--fault n2", "--stuck n1-n2", "--late n1-n2", "--timeout 1s", "--grace 1s")
-    ended = run_command("plan town.json --fault n1 {option}")
-    expect ended.exit_code == 2 and ended.stdout == "" and ended.stderr.contains(option.cut(' ').0)
-    expect run_command("plan town.json --fault north")
-      == refusal("--fault: there's no segment named north")
-  })
-}
-
 // What's printed from the heading "Left dark" on.
-fn ending(ended: CommandResult) -> Text {
+pub fn ending(ended: CommandResult) -> Text {
   "Left dark{ended.stdout.cut_text("Left dark").1 else panic("there's no list in {ended}")}"
 }
 
@@ -417,13 +74,6 @@ test "a segment that may be dark counts for its source, and as without power" wi
       Without power: up to 1400 kW
 
       """)
-  })
-}
-
-fn expect_report(file: [u8], command: Str, expected: CommandResult) {
-  with_drill(() => {
-    scenarios.write_file("net.json", file)
-    expect run_command(command) == expected
   })
 }
 
@@ -1017,41 +667,6 @@ test "a small load that's first in the file keeps out a far larger one" with sce
   expect_report(file, "plan net.json --fault f", CommandResult { exit_code: 1, stdout })
 }
 
-test "a closed tie between two feeders is refused, though the trip would part them" with scenarios {
-  file = samples.town_json.replace(`"West", "position": "open"`, `"West", "position": "closed"`)
-  expect_report(
-    file,
-    "plan net.json --fault n2",
-    refusal("net.json: closed switches already join the sources north and west"),
-  )
-}
-
-test "a ring's breakers are closed before any tie, and a dead yard is picked up" with scenarios {
-  file = samples.sketched_json(
-    "north east",
-    "r1 r2 r3 yard e1",
-    """
-      east-tie=e1/r3:East r1-yard=r1/yard:North east-breaker=east-e1:East breaker-1=north-r1:North
-      r1-r2:North r2-r3:North breaker-2=r3-north:North
-      """,
-  )
-  stdout = """
-    Fault on r2. Protection tripped breaker-1, breaker-2.
-
-    Plan
-      North: open r1-r2
-      North: open r2-r3
-      North: close breaker-1
-      North: close breaker-2
-      North: close r1-yard
-
-    Left dark
-      r2: faulted
-
-    """
-  expect_report(file, "plan net.json --fault r2", CommandResult { stdout })
-}
-
 test "a split cuts a loop in two places" with scenarios {
   file = samples.sketched_json(
     "north east=200",
@@ -1079,27 +694,6 @@ test "a split cuts a loop in two places" with scenarios {
 
     """
   expect_report(file, "plan net.json --fault f", CommandResult { exit_code: 1, stdout })
-}
-
-test "a strict drill leaves an area dark if one controller owns both its ties" with scenarios {
-  file = samples.town_json
-    .replace(`"East", "position": "open"`, `"Ties", "position": "open"`)
-    .replace(`"West", "position": "open"`, `"Ties", "position": "open"`)
-  stdout = """
-    Fault on n2. Protection tripped north-breaker.
-
-    Plan
-      North: open n1-n2
-      North: open n2-n3
-      North: close north-breaker
-
-    Left dark
-      n2: faulted
-      n3: no source could safely be switched to it
-      n4: no source could safely be switched to it
-
-    """
-  expect_report(file, "plan net.json --fault n2 --strict", CommandResult { exit_code: 1, stdout })
 }
 
 test "a strict drill splits short of a switch that it can't open" with scenarios {
