@@ -1,6 +1,7 @@
 // Switches that are stuck, and controllers that are late, go silent or crash.
 import server/scenarios { run_command }
 import ../main { story, with_drill }
+import ../samples
 
 test "a stuck switch costs one more segment" with scenarios {
   with_drill(() => {
@@ -56,20 +57,16 @@ test "no second tie closes after one that's never answered" with scenarios {
 }
 
 test "a second pair of sources in doubt gets its own warning" with scenarios {
-  // c1 and c2 each open a switch next to the fault. c1 has a tie from n0 to n1, and c2 from n2 to
-  // n3.
-  wiring = `{"sources": ["n0", "n1", "n2", "n3"], "segments": ["n4", "n5", "n6"], "switches": [`
-    + `{"name": "s0", "from": "n4", "to": "n5", "controller": "c1", "position": "closed"},`
-    + `{"name": "s1", "from": "n4", "to": "n6", "controller": "c2", "position": "closed"},`
-    + `{"name": "s2", "from": "n0", "to": "n1", "controller": "c1", "position": "open"},`
-    + `{"name": "s3", "from": "n2", "to": "n3", "controller": "c2", "position": "open"}]}`
+  // P and Q each open a switch next to the fault, and each has a tie between two sources.
+  wiring =
+    samples.sketched_json("north east south west", "f a b", "f-a:P f-b:Q north/east:P south/west:Q")
   with_drill(() => {
     scenarios.write_file("pairs.json", wiring)
-    expect story(run_command("run pairs.json --fault n4 --silent s0 --silent s1"))[2..6] == [
-      "c1 TIMED OUT, so its switches are unknown",
-      "WARNING: unknown switches may join the sources n0 and n1",
-      "c2 TIMED OUT, so its switches are unknown",
-      "WARNING: unknown switches may join the sources n2 and n3",
+    expect story(run_command("run pairs.json --fault f --silent f-a --silent f-b"))[2..6] == [
+      "P TIMED OUT, so its switches are unknown",
+      "WARNING: unknown switches may join the sources north and east",
+      "Q TIMED OUT, so its switches are unknown",
+      "WARNING: unknown switches may join the sources south and west",
     ]
   })
 }
