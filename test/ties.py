@@ -1,35 +1,19 @@
 #!/usr/bin/env python3
 """Checks that with a handful of ties, each command takes about as long as it does with one."""
-import json
 import os
 import random
 import re
 import subprocess
 
+from networks import feeder, line_with_spurs, save
+
 # How many times as long it may take. Part of that is room for a busy machine.
 MARGIN = 2.5
 
 
-def switch(start, end, controller, position="closed"):
-    return {"name": f"{start}-{end}", "from": start, "to": end, "controller": controller, "position": position}
-
-
-def line_with_spurs(length, loads, ties, owner):
-    """North feeds a line from s0, and each later segment hangs from the one `length` before it. A tie
-    is (segment, capacity)."""
-    segments = [f"s{at}" for at in range(len(loads))]
-    switches = [switch("north", "s0", "North")]
-    switches += [switch(segments[at - (1 if at <= length else length)], segments[at], f"c{owner(at)}") for at in range(1, len(loads))]
-    capacities = {f"neighbour{number}": capacity for number, (_, capacity) in enumerate(ties)}
-    switches += [switch(source, segments[at], source, "open") for source, (at, _) in zip(capacities, ties)]
-    return {"sources": ["north", *capacities], "segments": segments, "switches": switches, "loads": dict(zip(segments, loads)), "capacities": capacities}
-
-
 def measure(mode, network):
     """Returns the processor time for each command in the plan, and those commands."""
-    with open("ties.json", "w") as file:
-        json.dump(network, file)
-
+    save("ties.json", network)
     before = os.times()
     ended = subprocess.run([os.environ["PROGRAM"], *mode.split(), "ties.json", "--fault", "s0"], capture_output=True, text=True)
     seconds = os.times().children_user - before.children_user
@@ -42,8 +26,8 @@ def check(name, mode, length, loads, ties, owner=lambda at: at // 100):
     """Compares the ties with just the first of them, and returns their plan."""
     # The machine's load can change between two measurements, so a bad pair is taken again.
     for _ in range(3):
-        with_one, _ = measure(mode, line_with_spurs(length, loads, ties[:1], owner))
-        with_all, plan = measure(mode, line_with_spurs(length, loads, ties, owner))
+        with_one, _ = measure(mode, feeder(line_with_spurs(length), loads, ties[:1], owner))
+        with_all, plan = measure(mode, feeder(line_with_spurs(length), loads, ties, owner))
         print(f"{name}, {mode}: {len(plan)} commands, which take {with_all / with_one:.1f} times as long", flush=True)
         if with_all < MARGIN * with_one:
             return plan

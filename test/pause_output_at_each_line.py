@@ -1,11 +1,12 @@
 #!/usr/bin/env python3
-"""Runs drills whose reader stops for a while, as `less` does. No controller is to blame for that."""
+"""Stops reading a drill's output at each line in turn, as `less` might. No controller is to blame for that."""
 import fcntl
-import json
 import os
 import subprocess
 import time
 from concurrent.futures import ThreadPoolExecutor
+
+from networks import save, switch
 
 TIMEOUT, PAUSE = 3, 6  # In seconds.
 PIPE_SIZE = os.sysconf("SC_PAGESIZE")
@@ -28,21 +29,16 @@ Left dark
 """
 
 
-def switch(name, start, end, controller, position="closed"):
-    return {"name": name, "from": start, "to": end, "controller": controller, "position": position}
-
-
 def write_network(length):
     """Two feeders of that many segments, with a tie between their ends."""
-    segments, switches = [], [switch("tie", f"b{length}", f"a{length}", "B", "open")]
+    segments, switches = [], [switch(f"b{length}", f"a{length}", "B", "open", name="tie")]
     for source in "ab":
         line = [f"{source}{at + 1}" for at in range(length)]
         segments += line
-        switches.append(switch(f"{source}-breaker", source, line[0], source.upper()))
-        switches += [switch(f"to-{end}", start, end, source.upper()) for start, end in zip(line, line[1:])]
+        switches.append(switch(source, line[0], source.upper(), name=f"{source}-breaker"))
+        switches += [switch(start, end, source.upper(), name=f"to-{end}") for start, end in zip(line, line[1:])]
 
-    with open(f"{length}.json", "w") as file:
-        json.dump({"sources": ["a", "b"], "segments": segments, "switches": switches}, file)
+    save(f"{length}.json", {"sources": ["a", "b"], "segments": segments, "switches": switches})
 
 
 def without_times(output):

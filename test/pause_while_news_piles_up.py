@@ -1,7 +1,6 @@
 #!/usr/bin/env python3
 """Pauses a drill, or its output, past the timeout, while 200 controllers answer or are killed."""
 import fcntl
-import json
 import os
 import signal
 import subprocess
@@ -9,20 +8,17 @@ import time
 from concurrent.futures import ThreadPoolExecutor
 from pathlib import Path
 
+from networks import save, switch
+
 COUNT = 200
 TIMEOUT = 8  # In seconds. That's ample for sending every close.
 PIPE_SIZE = os.sysconf("SC_PAGESIZE")
-
-
-def switch(start, end, controller, position="closed"):
-    return {"name": f"{start}-{end}", "from": start, "to": end, "controller": controller, "position": position}
-
 
 # Each spur off the fault has a tie, with a controller of its own.
 spurs = [f"s{at}" for at in range(COUNT)]
 switches = [switch("north", "f", "North")] + [switch("f", spur, "North") for spur in spurs]
 switches += [switch("east", spur, f"tie-{spur}", "open") for spur in spurs]
-Path("spurs.json").write_text(json.dumps({"sources": ["north", "east"], "segments": ["f", *spurs], "switches": switches}))
+save("spurs.json", {"sources": ["north", "east"], "segments": ["f", *spurs], "switches": switches})
 
 
 def tie_controllers(drill):
