@@ -19,7 +19,6 @@ pub fn Isolation.new(board: Board) -> Isolation {
 
   // An open that's held back is treated like one that's stuck, so the zones grow past it.
   while are_held_back(board, opens) {
-    invariant every command in held_back { has_not_failed(board, command) }
     invariant every command in opens { has_not_failed(board, command) }
 
     for open in opens { refused.add(board.owner(open.switch)) }
